@@ -1,0 +1,114 @@
+// What the user wants to sample and how to move around in it, and one Metropolis-Hastings step.
+import random
+import ./generators { Generator, below, happens }
+
+// A state that a move suggests, with the natural logs of two chances: that the move suggests it
+// from the current state (forward), and that it would suggest the current state from there
+// (backward). Only their difference matters, so leave both out if they're equal.
+pub data Proposal<State: Owned> { state: State, log_forward: F64 = 0.0, log_backward: F64 = 0.0 }
+
+pub type Frequency = u32 where it >= 1
+
+pub data Move<State: Owned, Rng: Generator = random.Rng> {
+  name: Text,
+  // Returns none if the move can't be made from this state, which counts as a rejection.
+  propose: fn(State, edit Rng) -> Proposal<State>?,
+  // How often the move is picked, compared with the others.
+  frequency: Frequency = 1,
+}
+
+pub type ModelError = no_moves | repeated_name(Text) | bad_log_weight(F64) | bad_odds(Text)
+
+ModelError is Shown {
+  fn text(self) -> Text {
+    match self {
+      :no_moves => "a model needs at least one move"
+      :repeated_name(name) => "two moves are named {name}"
+      :bad_log_weight(value) => "a log weight was {value}, and must be finite or minus infinity"
+      :bad_odds(name) =>
+        "the move {name} gave bad odds: both must be finite, or log_backward minus infinity"
+    }
+  }
+}
+
+pub type Model<State: Owned, Rng: Generator = random.Rng> {
+  log_weight: fn(State) -> F64,
+  pub readonly moves: List<Move<State, Rng>>,
+  total_frequency: Int,
+}
+  claim @moves.size >= 1 and @total_frequency == @moves.sum(move => Int(move.frequency))
+
+// A state whose weight isn't zero, with its log weight, so that each state is weighed only once.
+internal type Point<State: Owned> { pub readonly state: State, pub readonly log_weight: F64 }
+  claim @log_weight.is_finite()
+
+// One step of a chain: the position of the move that was tried, and where it led if it was
+// accepted.
+internal data Step<State: Owned> { move: Size, accepted: Point<State>? }
+
+// `log_weight` returns the natural log of a state's weight, or minus infinity for a weight of zero.
+// The weights needn't add up to 1.
+pub fn Model.new(
+  take log_weight: fn(State) -> F64,
+  take moves: List<Move<State, Rng>>,
+) -> Model<State, Rng> fails ModelError {
+  if moves.is_empty() { fail :no_moves }
+  var names = Set<Text>()
+  for move in moves {
+    if names.has(move.name) { fail :repeated_name(move.name) }
+    names.add(move.name)
+  }
+
+  Model { log_weight, total_frequency: moves.sum(move => Int(move.frequency)), moves }
+}
+
+// Returns none for a state of zero weight.
+internal fn Model.weigh(self, take state: State) -> Point<State>? fails ModelError {
+  log_weight = @log_weight(state)
+  if log_weight == -F64.infinity() { return none }
+  if not log_weight.is_finite() { fail :bad_log_weight(log_weight) }
+  Point { state, log_weight }
+}
+
+// Tries one move, on the target whose weights are raised to the power 1 / temperature.
+internal fn Model.step(self, current: Point<State>, temperature: F64, edit rng: Rng) -> Step<State>
+    fails ModelError {
+  move = @pick_move(edit rng)
+  rejected = Step<State> { move, accepted: none }
+  proposal = @moves[move].propose(current.state, edit rng) else return rejected
+  log_odds = proposal.log_odds() else fail :bad_odds(@moves[move].name)
+  candidate = @weigh(take proposal.state) else return rejected
+
+  // The odds belong to the move and not to the target, so they aren't flattened.
+  log_ratio = (candidate.log_weight - current.log_weight) / temperature + log_odds
+  if happens(acceptance_chance(log_ratio), edit rng) {
+    Step { move, accepted: candidate }
+  } else {
+    rejected
+  }
+}
+
+fn Model.pick_move(self, edit rng: Rng) -> Size {
+  var ticket = below(@total_frequency, edit rng)
+  for position, move in @moves {
+    if ticket < move.frequency { return position }
+    ticket -= move.frequency
+  }
+
+  panic("the frequencies add up to more than any ticket")
+}
+
+// Returns none for odds that can't be right. A proposal that was just made can't have had no
+// chance. One with no way back is allowed, and is always rejected.
+fn Proposal.log_odds(self) -> F64? {
+  if @log_forward.is_finite() and @log_backward < F64.infinity() {
+    @log_backward - @log_forward
+  } else {
+    none
+  }
+}
+
+// The Metropolis rule.
+internal fn acceptance_chance(log_ratio: F64) -> F64 {
+  if log_ratio >= 0.0 { 1.0 } else { log_ratio.exp() }
+}
