@@ -1,5 +1,7 @@
 // Generators and targets that several modules' tests use.
+import random
 import ./generators { Generator }
+import ./models { Model, Move, Proposal }
 
 // A generator that gives the same bits every time, so that a test decides each draw.
 pub data Constant { bits: u64 }
@@ -25,4 +27,15 @@ pub fn follows(samples: [Int], weights: [F64], tolerance: F64) -> Bool {
     share = F64(samples.count(sample => sample == state)) / F64(samples.size)
     (share - weight / weights.sum()).abs() <= tolerance
   }
+}
+
+// Two peaks, with a valley between them that an unflattened chain won't cross.
+pub const two_peaks: List<F64> = [2.0, 1.0, 1e-6, 1e-12, 1e-6, 3.0, 4.0]
+
+pub fn step_aside(state: Int, edit rng: random.Rng) -> Proposal<Int>? {
+  Proposal { state: state + if rng.chance(0.5) { 1 } else { -1 } }
+}
+
+pub fn walk_over(weights: [F64]) -> Model<Int> {
+  Model<Int>.new(listed(_, weights), [Move { name: "step", propose: step_aside }])
 }

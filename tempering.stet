@@ -6,6 +6,7 @@ import random
 import ./generators
 import ./ladders
 import ./models
+import ./runs { Run }
 
 pub trait Generator = generators.Generator
 pub type Proposal<State: Owned> = models.Proposal<State>
@@ -15,3 +16,55 @@ pub type Model<State: Owned, Rng: Generator = random.Rng> = models.Model<State, 
 pub type ModelError = models.ModelError
 pub type Ladder = ladders.Ladder
 pub type BadLadder = ladders.BadLadder
+pub type Interval = runs.Interval
+pub type Settings = runs.Settings
+
+// A run in progress. A copy of it goes on to do exactly what the original does.
+pub type Sampler<State: Owned + Copy, Rng: Generator = random.Rng> {
+  model: Model<State, Rng>,
+  run: Run<State, Rng>,
+}
+
+pub data ZeroWeightStart {}
+
+ZeroWeightStart is Shown {
+  fn text(self) -> Text { "the starting state has zero weight" }
+}
+
+// Puts every chain at `start`. No sweep is made yet.
+pub fn Sampler.new(
+  take model: Model<State, Rng>,
+  take start: State,
+  take rng: Rng,
+  settings: Settings,
+) -> Sampler<State, Rng> fails ZeroWeightStart | ModelError {
+  point = model.weigh(start) else fail ZeroWeightStart {}
+  Sampler { model, run: Run<State, Rng>.new(point, rng, settings) }
+}
+
+// Makes this many more sweeps, whether or not they're part of warm-up. If one fails, the sampler is
+// left as it was after the sweep before, with its samples.
+pub fn Sampler.advance(edit self, sweeps: Size) fails ModelError {
+  for _ in 0..sweeps { @run.sweep(@model) }
+}
+
+// Finishes warm-up, and goes on until `total` samples have been kept since the run began.
+pub fn Sampler.run_until(edit self, total: Size) fails ModelError {
+  while @is_warming_up() or @kept() < total { @run.sweep(@model) }
+}
+
+// The samples that haven't been taken, oldest first.
+pub fn Sampler.samples(self) -> [State] { @run.samples }
+
+// Removes the samples and returns them, so that a long run needn't hold them all.
+pub fn Sampler.take_samples(edit self) -> List<State> { @run.take_samples() }
+
+// How many samples have been kept since the run began, including those that were taken.
+pub fn Sampler.kept(self) -> Int { @run.kept() }
+
+// How many sweeps have been made, including warm-up.
+pub fn Sampler.sweeps(self) -> Int { @run.sweeps }
+
+pub fn Sampler.is_warming_up(self) -> Bool { @run.is_warming_up() }
+
+pub fn Sampler.ladder(self) -> Ladder { @run.ladder }

@@ -1,0 +1,92 @@
+// A run: the chains, and everything else that changes from one sweep to the next.
+import ./generators { Generator, happens }
+import ./ladders { Ladder }
+import ./models { Model, ModelError, Point, acceptance_chance }
+
+pub type Interval = Int where it >= 1
+
+// In a sweep, each chain tries one move, and then every other pair of neighbors tries a swap.
+pub data Settings {
+  // The temperatures to start from.
+  ladder: Ladder,
+  // How many sweeps to make before any sample is kept.
+  warm_up: Size = 2000,
+  // How many sweeps to make for each sample after that.
+  keep_every: Interval = 1,
+}
+
+internal type Run<State: Owned, Rng: Generator> {
+  warm_up: Size,
+  keep_every: Interval,
+  pub readonly ladder: Ladder,
+  // Where each chain is, coldest first.
+  pub readonly points: List<Point<State>>,
+  rng: Rng,
+  pub readonly sweeps: Size = 0,
+  // The samples that the user hasn't taken yet.
+  pub readonly samples: List<State> = [],
+}
+  claim @points.size == @ladder.temperatures.size
+
+internal fn Run.new<State: Owned + Copy, Rng: Generator>(
+  start: Point<State>,
+  take rng: Rng,
+  settings: Settings,
+) -> Run<State, Rng> {
+  Run {
+    warm_up: settings.warm_up,
+    keep_every: settings.keep_every,
+    ladder: settings.ladder,
+    points: List.filled(settings.ladder.temperatures.size, start),
+    rng,
+  }
+}
+
+internal fn Run.is_warming_up(self) -> Bool { @sweeps < @warm_up }
+
+// How many samples have been kept in all, including those that were taken.
+internal fn Run.kept(self) -> Int {
+  if @is_warming_up() { 0 } else { (@sweeps - @warm_up) / @keep_every }
+}
+
+internal fn Run.take_samples(edit self) -> List<State> { replace(edit @samples, []) }
+
+internal fn Run.sweep<State: Owned + Copy, Rng: Generator>(edit self, model: Model<State, Rng>)
+    fails ModelError {
+  @move_chains(model)
+  @swap_neighbors()
+
+  kept_before = @kept()
+  @sweeps += 1
+  if @kept() > kept_before { @samples.push(@points[0].state) }
+}
+
+// The user's functions all run before anything is changed, so a failure leaves no half-made sweep.
+fn Run.move_chains(edit self, model: Model<State, Rng>) fails ModelError {
+  var rng = copy @rng
+  steps = List.filled_by(@points.size, chain => {
+    model.step(@points[chain], @ladder.temperatures[chain], edit rng)
+  })
+
+  @rng = rng
+  for chain, step in take steps {
+    if take step.accepted is some(point) { @points[chain] = point }
+  }
+}
+
+// Even and odd pairs take turns, so a state whose swaps are accepted keeps going the same way along
+// the ladder. With pairs picked at random it would wander, and take far longer to reach an end.
+fn Run.swap_neighbors(edit self) {
+  for colder in @sweeps % 2..@points.size - 1 by 2 {
+    if happens(@swap_chance(colder), edit @rng) { @points.swap(colder, colder + 1) }
+  }
+}
+
+// The chance of accepting a swap between this chain and the next hotter one.
+fn Run.swap_chance(self, colder: Size) -> F64 {
+  gap = 1.0 / @ladder.temperatures[colder] - 1.0 / @ladder.temperatures[colder + 1]
+
+  // Multiplying first can't give NaN, as a gap that rounds to 0 times a difference that overflows
+  // would.
+  acceptance_chance(gap * @points[colder + 1].log_weight - gap * @points[colder].log_weight)
+}
