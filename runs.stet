@@ -2,6 +2,7 @@
 import ./generators { Generator, happens }
 import ./ladders { Ladder }
 import ./models { Model, ModelError, Point, acceptance_chance }
+import ./tallies { Tally }
 
 pub type Interval = Int where it >= 1
 
@@ -25,20 +26,24 @@ internal type Run<State: Owned, Rng: Generator> {
   pub readonly sweeps: Size = 0,
   // The samples that the user hasn't taken yet.
   pub readonly samples: List<State> = [],
+  pub readonly tally: Tally,
 }
-  claim @points.size == @ladder.temperatures.size
+  claim @points.size == @ladder.temperatures.size and @tally.moves.size == @points.size
 
 internal fn Run.new<State: Owned + Copy, Rng: Generator>(
+  model: Model<State, Rng>,
   start: Point<State>,
   take rng: Rng,
   settings: Settings,
 ) -> Run<State, Rng> {
+  chains = settings.ladder.temperatures.size
   Run {
     warm_up: settings.warm_up,
     keep_every: settings.keep_every,
     ladder: settings.ladder,
-    points: List.filled(settings.ladder.temperatures.size, start),
+    points: List.filled(chains, start),
     rng,
+    tally: Tally.new(chains, model.moves.size),
   }
 }
 
@@ -59,6 +64,7 @@ internal fn Run.sweep<State: Owned + Copy, Rng: Generator>(edit self, model: Mod
   kept_before = @kept()
   @sweeps += 1
   if @kept() > kept_before { @samples.push(@points[0].state) }
+  if @sweeps == @warm_up { @tally = Tally.new(@points.size, model.moves.size) }
 }
 
 // The user's functions all run before anything is changed, so a failure leaves no half-made sweep.
@@ -70,6 +76,7 @@ fn Run.move_chains(edit self, model: Model<State, Rng>) fails ModelError {
 
   @rng = rng
   for chain, step in take steps {
+    @tally.record_move(chain, step.move, step.accepted is not none)
     if take step.accepted is some(point) { @points[chain] = point }
   }
 }
@@ -78,7 +85,9 @@ fn Run.move_chains(edit self, model: Model<State, Rng>) fails ModelError {
 // the ladder. With pairs picked at random it would wander, and take far longer to reach an end.
 fn Run.swap_neighbors(edit self) {
   for colder in @sweeps % 2..@points.size - 1 by 2 {
-    if happens(@swap_chance(colder), edit @rng) { @points.swap(colder, colder + 1) }
+    is_accepted = happens(@swap_chance(colder), edit @rng)
+    @tally.record_swap(colder, is_accepted)
+    if is_accepted { @points.swap(colder, colder + 1) }
   }
 }
 

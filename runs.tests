@@ -7,7 +7,7 @@ fn stay(_state: Int, edit _rng: Constant) -> Proposal<Int>? { none }
 fn after_swaps(weights: [F64], ladder: Ladder, rng: Constant, sweeps: Int) -> List<Int> {
   model = Model<Int, Constant>.new(listed(_, weights), [Move { name: "stay", propose: stay }])
   points = List.filled_by(weights.size, i => model.weigh(i) else panic("no weight here is zero"))
-  var run = Run { ..Run<Int, Constant>.new(points[0], rng, Settings { ladder }), points }
+  var run = Run { ..Run<Int, Constant>.new(model, points[0], rng, Settings { ladder }), points }
   for _ in 0..sweeps { run.sweep(model) }
   run.points.map(point => point.state)
 }

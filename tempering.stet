@@ -7,6 +7,7 @@ import ./generators
 import ./ladders
 import ./models
 import ./runs { Run }
+import ./tallies
 
 pub trait Generator = generators.Generator
 pub type Proposal<State: Owned> = models.Proposal<State>
@@ -18,12 +19,26 @@ pub type Ladder = ladders.Ladder
 pub type BadLadder = ladders.BadLadder
 pub type Interval = runs.Interval
 pub type Settings = runs.Settings
+pub type Acceptance = tallies.Acceptance
 
 // A run in progress. A copy of it goes on to do exactly what the original does.
 pub type Sampler<State: Owned + Copy, Rng: Generator = random.Rng> {
   model: Model<State, Rng>,
   run: Run<State, Rng>,
 }
+
+// What has happened since warm-up ended, or during warm-up, what has happened so far.
+pub data Report {
+  // Coldest first.
+  chains: List<ChainReport>,
+  // The swaps between each chain and the next hotter one.
+  swaps: List<Acceptance>,
+  // How many times a state has gone from the hottest chain to the coldest and back.
+  round_trips: Int,
+}
+
+// The moves are listed by name, in the model's order.
+pub data ChainReport { temperature: F64, moves: Map<Text, Acceptance> }
 
 pub data ZeroWeightStart {}
 
@@ -39,7 +54,7 @@ pub fn Sampler.new(
   settings: Settings,
 ) -> Sampler<State, Rng> fails ZeroWeightStart | ModelError {
   point = model.weigh(start) else fail ZeroWeightStart {}
-  Sampler { model, run: Run<State, Rng>.new(point, rng, settings) }
+  Sampler { run: Run<State, Rng>.new(model, point, rng, settings), model }
 }
 
 // Makes this many more sweeps, whether or not they're part of warm-up. If one fails, the sampler is
@@ -68,3 +83,13 @@ pub fn Sampler.sweeps(self) -> Int { @run.sweeps }
 pub fn Sampler.is_warming_up(self) -> Bool { @run.is_warming_up() }
 
 pub fn Sampler.ladder(self) -> Ladder { @run.ladder }
+
+pub fn Sampler.report(self) -> Report {
+  chains = List.filled_by(@run.points.size, chain => {
+    var moves = Map<Text, Acceptance>()
+    for position, move in @model.moves { moves[move.name] = @run.tally.moves[chain][position] }
+    ChainReport { temperature: @run.ladder.temperatures[chain], moves }
+  })
+
+  Report { chains, swaps: @run.tally.swaps, round_trips: @run.tally.round_trips }
+}

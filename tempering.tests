@@ -1,5 +1,5 @@
 import random
-import ./helpers { follows, listed, two_peaks, walk_over }
+import ./helpers { follows, listed, step_aside, two_peaks, walk_over }
 
 fn over_two_peaks(settings: Settings, seed: Int = 1) -> Sampler<Int> {
   Sampler<Int>.new(walk_over(two_peaks), 0, random.new(seed), settings)
@@ -86,4 +86,51 @@ test "a failed sweep changes nothing, and loses no samples" (seed: Int) {
 
   // The generator is where it was too, so the same sweep fails again.
   expect failed.advance(1) fails :bad_log_weight(_)
+}
+
+fn stay(state: Int, edit _rng: random.Rng) -> Proposal<Int>? { Proposal { state } }
+
+fn give_up(_state: Int, edit _rng: random.Rng) -> Proposal<Int>? { none }
+
+test "the report counts each chain's moves by name, and starts again after warm-up" {
+  model = Model<Int>.new(listed(_, [1.0]), [
+    Move { name: "stay", propose: stay },
+    Move { name: "give up", propose: give_up },
+    Move { name: "fall off", propose: step_aside },
+  ])
+
+  settings = Settings { ladder: Ladder.geometric(3, 4.0), warm_up: 50 }
+  var sampler = Sampler<Int>.new(model, 0, random.new(1), settings)
+  for (more, counted) in [(49, 49), (1, 0), (101, 101)] {
+    sampler.advance(more)
+    report = sampler.report()
+    expect report.chains.map(chain => chain.temperature) == sampler.ladder().temperatures
+    expect report.swaps.map(swaps => swaps.tried) == [(counted + 1) / 2, counted / 2]
+    for chain in report.chains {
+      expect chain.moves.values().sum(count => count.tried) == counted
+      expect chain.moves["stay"].accepted == chain.moves["stay"].tried
+      expect chain.moves["give up"].accepted == 0 and chain.moves["fall off"].accepted == 0
+    }
+  }
+}
+
+test "a lone chain's accepted moves are its changes of state, and it makes no trips" (seed: Int) {
+  var sampler = over_two_peaks(Settings { ladder: Ladder.of([1.0]), warm_up: 0 }, seed)
+  sampler.advance(100)
+  var visited = [0] + sampler.take_samples()
+  visited.dedup()
+  report = sampler.report()
+  expect report.chains[0].moves["step"].accepted == visited.size - 1
+  expect report.swaps.is_empty() and report.round_trips == 0
+}
+
+// Every swap is accepted, so each of the 4 states goes round once in 8 sweeps. The hottest is back
+// in sweep 7, and the others follow it at every second sweep.
+test "on a flat target the states go round like clockwork" {
+  settings = Settings { ladder: Ladder.geometric(4, 8.0), warm_up: each(0, 10) }
+  var sampler = Sampler<Int>.new(walk_over([1.0, 1.0]), 0, random.new(1), settings)
+  for (sweeps, round_trips) in [(6, 0), (7, 1), (8, 1), (9, 2), (105, 50)] {
+    sampler.run_until(sweeps)
+    expect sampler.report().round_trips == round_trips
+  }
 }

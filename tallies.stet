@@ -1,0 +1,57 @@
+// Counts what was accepted, and follows the states along the ladder to count their round trips.
+
+pub type Acceptance { pub readonly tried: Size = 0, pub readonly accepted: Size = 0 }
+  claim @accepted <= @tried
+
+// The share of tries that were accepted, or none if there were no tries.
+pub fn Acceptance.rate(self) -> F64? {
+  if @tried == 0 { none } else { F64(@accepted) / F64(@tried) }
+}
+
+fn Acceptance.record(edit self, is_accepted: Bool) {
+  @tried += 1
+  if is_accepted { @accepted += 1 }
+}
+
+// How far along a round trip a state is. Its first trip begins when it's first in the hottest
+// chain.
+type Leg = not_started | cooling | warming
+
+internal type Tally {
+  // For each chain, the count of each move.
+  pub readonly moves: List<List<Acceptance>>,
+  // For each chain but the hottest, its swaps with the next hotter one.
+  pub readonly swaps: List<Acceptance>,
+  // For each chain, the leg of the state that's in it now.
+  legs: List<Leg>,
+  pub readonly round_trips: Size = 0,
+}
+  claim @legs.size == @moves.size and @swaps.size == @moves.size - 1
+
+internal fn Tally.new(chains: Size, moves: Size) -> Tally {
+  require chains >= 1
+
+  Tally {
+    moves: List.filled(chains, List.filled(moves, Acceptance {})),
+    swaps: List.filled(chains - 1, Acceptance {}),
+    legs: List.filled(chains - 1, Leg.not_started) + [Leg.cooling],
+  }
+}
+
+internal fn Tally.record_move(edit self, chain: Size, move: Size, is_accepted: Bool) {
+  @moves[chain][move].record(is_accepted)
+}
+
+// Records a swap that was tried between this chain and the next hotter one.
+internal fn Tally.record_swap(edit self, colder: Size, is_accepted: Bool) {
+  @swaps[colder].record(is_accepted)
+  if not is_accepted { return }
+
+  hotter = colder + 1
+  @legs.swap(colder, hotter)
+  if colder == 0 and @legs[colder] == :cooling { @legs[colder] = :warming }
+  if hotter == @legs.size - 1 {
+    if @legs[hotter] == :warming { @round_trips += 1 }
+    @legs[hotter] = :cooling
+  }
+}
