@@ -3,12 +3,13 @@ import ./generators { Generator, happens }
 import ./ladders { Ladder }
 import ./models { Model, ModelError, Point, acceptance_chance }
 import ./tallies { Tally }
+import ./tuning { Round, ends_round, rebalance }
 
 pub type Interval = Int where it >= 1
 
 // In a sweep, each chain tries one move, and then every other pair of neighbors tries a swap.
 pub data Settings {
-  // The temperatures to start from.
+  // The temperatures to start from. Warm-up tunes all but the coldest and the hottest.
   ladder: Ladder,
   // How many sweeps to make before any sample is kept.
   warm_up: Size = 2000,
@@ -27,8 +28,10 @@ internal type Run<State: Owned, Rng: Generator> {
   // The samples that the user hasn't taken yet.
   pub readonly samples: List<State> = [],
   pub readonly tally: Tally,
+  round: Round,
 }
   claim @points.size == @ladder.temperatures.size and @tally.moves.size == @points.size
+  claim @round.rejections.size == @points.size - 1
 
 internal fn Run.new<State: Owned + Copy, Rng: Generator>(
   model: Model<State, Rng>,
@@ -44,6 +47,7 @@ internal fn Run.new<State: Owned + Copy, Rng: Generator>(
     points: List.filled(chains, start),
     rng,
     tally: Tally.new(chains, model.moves.size),
+    round: Round.new(chains - 1),
   }
 }
 
@@ -63,6 +67,7 @@ internal fn Run.sweep<State: Owned + Copy, Rng: Generator>(edit self, model: Mod
 
   kept_before = @kept()
   @sweeps += 1
+  if @sweeps <= @warm_up { @tune() }
   if @kept() > kept_before { @samples.push(@points[0].state) }
   if @sweeps == @warm_up { @tally = Tally.new(@points.size, model.moves.size) }
 }
@@ -85,17 +90,25 @@ fn Run.move_chains(edit self, model: Model<State, Rng>) fails ModelError {
 // the ladder. With pairs picked at random it would wander, and take far longer to reach an end.
 fn Run.swap_neighbors(edit self) {
   for colder in @sweeps % 2..@points.size - 1 by 2 {
-    is_accepted = happens(@swap_chance(colder), edit @rng)
+    is_accepted = happens(swap_chance(@ladder, @points, colder), edit @rng)
     @tally.record_swap(colder, is_accepted)
     if is_accepted { @points.swap(colder, colder + 1) }
   }
 }
 
+fn Run.tune(edit self) {
+  @round.record_sweep(colder => swap_chance(@ladder, @points, colder))
+  if ends_round(@sweeps, @warm_up) {
+    @ladder = rebalance(@ladder, @round.rejection_rates())
+    @round = Round.new(@points.size - 1)
+  }
+}
+
 // The chance of accepting a swap between this chain and the next hotter one.
-fn Run.swap_chance(self, colder: Size) -> F64 {
-  gap = 1.0 / @ladder.temperatures[colder] - 1.0 / @ladder.temperatures[colder + 1]
+fn swap_chance<State: Owned>(ladder: Ladder, points: [Point<State>], colder: Size) -> F64 {
+  gap = 1.0 / ladder.temperatures[colder] - 1.0 / ladder.temperatures[colder + 1]
 
   // Multiplying first can't give NaN, as a gap that rounds to 0 times a difference that overflows
   // would.
-  acceptance_chance(gap * @points[colder + 1].log_weight - gap * @points[colder].log_weight)
+  acceptance_chance(gap * points[colder + 1].log_weight - gap * points[colder].log_weight)
 }

@@ -82,6 +82,7 @@ pub fn Sampler.sweeps(self) -> Int { @run.sweeps }
 
 pub fn Sampler.is_warming_up(self) -> Bool { @run.is_warming_up() }
 
+// The temperatures now. After warm-up they're final, and can start another run.
 pub fn Sampler.ladder(self) -> Ladder { @run.ladder }
 
 pub fn Sampler.report(self) -> Report {

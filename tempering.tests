@@ -134,3 +134,38 @@ test "on a flat target the states go round like clockwork" {
     expect sampler.report().round_trips == round_trips
   }
 }
+
+// Each of a state's 24 bits is a switch that's e^4 times as likely to be on as off.
+fn favor_on(switches: u32) -> F64 { 4.0 * F64(switches.count_ones()) }
+
+fn flip_one(switches: u32, edit rng: random.Rng) -> Proposal<u32>? {
+  Proposal { state: switches ^ (u32(1) << rng.below(24)) }
+}
+
+fn report_on_switches(ladder: Ladder, warm_up: Size) -> Report {
+  model = Model<u32>.new(favor_on, [Move { name: "flip", propose: flip_one }])
+  var sampler = Sampler<u32>.new(model, 0, random.new(1), Settings { ladder, warm_up })
+  sampler.run_until(20_000)
+  sampler.report()
+}
+
+test "tuning evens out the swaps of a bad ladder, and multiplies its round trips" {
+  ladder = Ladder.of([1.0, 1.01, 1.02, 1.03, 1.04, 1000.0])
+  tuned = report_on_switches(ladder, 10_000)
+  rates = tuned.swaps.filter_map(swaps => swaps.rate())
+  expect rates.size == 5 and rates.all(rate => (rate - rates.sum() / 5.0).abs() < 0.08)
+  expect tuned.round_trips > 10 * (report_on_switches(ladder, 0).round_trips + 1)
+  expect tuned.chains[0].temperature == 1.0 and tuned.chains[5].temperature == 1000.0
+}
+
+test "the temperatures move during warm-up, and never after it" (seed: Int) {
+  settings = Settings { ladder: Ladder.geometric(4, 50.0), warm_up: 100 }
+  var sampler = over_two_peaks(settings, seed)
+  sampler.run_until(0)
+  tuned = sampler.ladder()
+  expect tuned != settings.ladder and sampler.samples().is_empty()
+  for _ in 0..300 {
+    sampler.advance(1)
+    expect sampler.ladder() == tuned
+  }
+}
