@@ -15,15 +15,25 @@ pub data Move<State: Owned, Rng: Generator = random.Rng> {
   propose: fn(State, edit Rng) -> Proposal<State>?,
   // How often the move is picked, compared with the others.
   frequency: Frequency = 1,
+  // For a move that can't undo itself, such as "grow", the name of the one that does, such as
+  // "prune". That has to name this one in turn. A proposal's log_backward is then the chance that
+  // the other move suggests the way back, and the sampler allows for their frequencies.
+  undone_by: Text? = none,
 }
 
-pub type ModelError = no_moves | repeated_name(Text) | bad_log_weight(F64) | bad_odds(Text)
+pub type ModelError =
+  | no_moves
+  | repeated_name(Text)
+  | unpaired(Text)
+  | bad_log_weight(F64)
+  | bad_odds(Text)
 
 ModelError is Shown {
   fn text(self) -> Text {
     match self {
       :no_moves => "a model needs at least one move"
       :repeated_name(name) => "two moves are named {name}"
+      :unpaired(name) => "the move {name} must be undone by a move that it undoes in turn"
       :bad_log_weight(value) => "a log weight was {value}, and must be finite or minus infinity"
       :bad_odds(name) =>
         "the move {name} gave bad odds: both must be finite, or log_backward minus infinity"
@@ -35,7 +45,10 @@ pub type Model<State: Owned, Rng: Generator = random.Rng> {
   log_weight: fn(State) -> F64,
   pub readonly moves: List<Move<State, Rng>>,
   total_frequency: Int,
+  // For each move, the log of how much more often its reverse is picked than it is.
+  log_picking_odds: List<F64>,
 }
+  claim @log_picking_odds.size == @moves.size
   claim @moves.size >= 1 and @total_frequency == @moves.sum(move => Int(move.frequency))
 
 // A state whose weight isn't zero, with its log weight, so that each state is weighed only once.
@@ -59,8 +72,18 @@ pub fn Model.new(
     names.add(move.name)
   }
 
-  Model { log_weight, total_frequency: moves.sum(move => Int(move.frequency)), moves }
+  log_picking_odds = moves.map(move => {
+    reverse_move = moves.first_where(other => other.undoes(move) and move.undoes(other))
+      else fail ModelError.unpaired(move.name)
+
+    (F64(reverse_move.frequency) / F64(move.frequency)).ln()
+  })
+
+  total_frequency = moves.sum(move => Int(move.frequency))
+  Model { log_weight, moves, total_frequency, log_picking_odds }
 }
+
+fn Move.undoes(self, other: Move<State, Rng>) -> Bool { @name == (other.undone_by else other.name) }
 
 // Returns none for a state of zero weight.
 internal fn Model.weigh(self, take state: State) -> Point<State>? fails ModelError {
@@ -80,7 +103,8 @@ internal fn Model.step(self, current: Point<State>, temperature: F64, edit rng: 
   candidate = @weigh(take proposal.state) else return rejected
 
   // The odds belong to the move and not to the target, so they aren't flattened.
-  log_ratio = (candidate.log_weight - current.log_weight) / temperature + log_odds
+  log_gain = (candidate.log_weight - current.log_weight) / temperature
+  log_ratio = log_gain + log_odds + @log_picking_odds[move]
   if happens(acceptance_chance(log_ratio), edit rng) {
     Step { move, accepted: candidate }
   } else {

@@ -100,7 +100,7 @@ test "moves are picked by their frequencies" {
 fn walk(model: Model<Int>, temperature: F64) -> List<Int> {
   var rng = random.new(1), states = List<Int>()
   var point = model.weigh(0) else panic("state 0 has some weight")
-  for _ in 0..60_000 {
+  for _ in 0..500_000 {
     if model.step(point, temperature, edit rng).accepted is some(next) { point = next }
     states.push(point.state)
   }
@@ -112,6 +112,29 @@ test "a chain with a lopsided move follows its flattened target" {
   model =
     Model<Int>.new(listed(_, [16.0, 1.0, 9.0, 4.0]), [Move { name: "walk", propose: lopsided }])
 
-  expect follows(walk(model, 1.0), [16.0, 1.0, 9.0, 4.0], 0.03)
-  expect follows(walk(model, 2.0), [4.0, 1.0, 3.0, 2.0], 0.02)
+  expect follows(walk(model, 1.0), [16.0, 1.0, 9.0, 4.0], 0.02)
+  expect follows(walk(model, 2.0), [4.0, 1.0, 3.0, 2.0], 0.01)
+}
+
+fn shift(state: Int, edit _rng: random.Rng, distance: Int) -> Proposal<Int>? {
+  Proposal { state: state + distance }
+}
+
+fn up_and_down(up_undone_by: Text?, down_undone_by: Text?) -> Model<Int> {
+  Model<Int>.new(listed(_, [16.0, 1.0, 9.0, 4.0]), [
+    Move { name: "up", propose: shift(_, _, 1), frequency: 3, undone_by: up_undone_by },
+    Move { name: "down", propose: shift(_, _, -1), undone_by: down_undone_by },
+  ])
+}
+
+test "two moves that undo each other needn't be picked equally often" {
+  model = up_and_down("down", "up")
+  expect follows(walk(model, 1.0), [16.0, 1.0, 9.0, 4.0], 0.02)
+  expect follows(walk(model, 2.0), [4.0, 1.0, 3.0, 2.0], 0.01)
+}
+
+test "both moves of a pair have to name the other" {
+  expect up_and_down("down", none) fails :unpaired("up")
+  expect up_and_down(none, "up") fails :unpaired("down")
+  expect up_and_down("sideways", "up") fails :unpaired("up")
 }
