@@ -1,4 +1,5 @@
 // The temperatures of the chains.
+import bytes { Bytes }
 
 // One temperature for each chain, coldest first. A chain at temperature T samples the weights
 // raised to the power 1 / T, so the first chain samples the target itself.
@@ -6,6 +7,8 @@ pub type Ladder { pub readonly temperatures: List<F64> }
   claim @temperatures.size >= 1 and @temperatures[0] == 1.0
   claim every temperature in @temperatures { temperature.is_finite() }
   claim every i in 1..@temperatures.size { @temperatures[i - 1] < @temperatures[i] }
+
+pub Ladder is Bytes
 
 pub data BadLadder {}
 

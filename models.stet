@@ -1,4 +1,5 @@
 // What the user wants to sample and how to move around in it, and one Metropolis-Hastings step.
+import bytes { Bytes }
 import random
 import ./generators { Generator, below, happens }
 
@@ -55,6 +56,8 @@ pub type Model<State: Owned, Rng: Generator = random.Rng> {
 internal type Point<State: Owned> { pub readonly state: State, pub readonly log_weight: F64 }
   claim @log_weight.is_finite()
 
+pub Point<State: Bytes<For>> is Bytes
+
 // One step of a chain: the position of the move that was tried, and where it led if it was
 // accepted.
 internal data Step<State: Owned> { move: Size, accepted: Point<State>? }
@@ -91,6 +94,11 @@ internal fn Model.weigh(self, take state: State) -> Point<State>? fails ModelErr
   if log_weight == -F64.infinity() { return none }
   if not log_weight.is_finite() { fail :bad_log_weight(log_weight) }
   Point { state, log_weight }
+}
+
+// Whether a point has the weight that this model gives its state.
+internal fn Model.agrees_with(self, point: Point<State>) -> Bool {
+  @log_weight(point.state) == point.log_weight
 }
 
 // Tries one move, on the target whose weights are raised to the power 1 / temperature.

@@ -1,4 +1,5 @@
 // A run: the chains, and everything else that changes from one sweep to the next.
+import bytes { Bytes }
 import ./generators { Generator, happens }
 import ./ladders { Ladder }
 import ./models { Model, ModelError, Point, acceptance_chance }
@@ -24,7 +25,8 @@ internal type Run<State: Owned, Rng: Generator> {
   // Where each chain is, coldest first.
   pub readonly points: List<Point<State>>,
   rng: Rng,
-  pub readonly sweeps: Size = 0,
+  // With a default here, the compiler can't prove the guards of the reader that it generates.
+  pub readonly sweeps: Size,
   // The samples that the user hasn't taken yet.
   pub readonly samples: List<State> = [],
   pub readonly tally: Tally,
@@ -32,6 +34,8 @@ internal type Run<State: Owned, Rng: Generator> {
 }
   claim @points.size == @ladder.temperatures.size and @tally.moves.size == @points.size
   claim @round.rejections.size == @points.size - 1
+
+pub Run<State: Bytes<For>, Rng: Generator + Bytes<For>> is Bytes
 
 internal fn Run.new<State: Owned + Copy, Rng: Generator>(
   model: Model<State, Rng>,
@@ -46,6 +50,7 @@ internal fn Run.new<State: Owned + Copy, Rng: Generator>(
     ladder: settings.ladder,
     points: List.filled(chains, start),
     rng,
+    sweeps: 0,
     tally: Tally.new(chains, model.moves.size),
     round: Round.new(chains - 1),
   }

@@ -1,7 +1,10 @@
 // Counts what was accepted, and follows the states along the ladder to count their round trips.
+import bytes { Bytes }
 
 pub type Acceptance { pub readonly tried: Size = 0, pub readonly accepted: Size = 0 }
   claim @accepted <= @tried
+
+pub Acceptance is Bytes
 
 // The share of tries that were accepted, or none if there were no tries.
 pub fn Acceptance.rate(self) -> F64? {
@@ -27,6 +30,8 @@ internal type Tally {
   pub readonly round_trips: Size = 0,
 }
   claim @legs.size == @moves.size and @swaps.size == @moves.size - 1
+
+pub Tally is Bytes
 
 internal fn Tally.new(chains: Size, moves: Size) -> Tally {
   require chains >= 1

@@ -2,7 +2,9 @@
 
 pub module
 
+import bytes { Anywhere, Bytes }
 import random
+import ./checkpoints
 import ./generators
 import ./ladders
 import ./models
@@ -20,6 +22,7 @@ pub type BadLadder = ladders.BadLadder
 pub type Interval = runs.Interval
 pub type Settings = runs.Settings
 pub type Acceptance = tallies.Acceptance
+pub type CheckpointError = checkpoints.CheckpointError
 
 // A run in progress. A copy of it goes on to do exactly what the original does.
 pub type Sampler<State: Owned + Copy, Rng: Generator = random.Rng> {
@@ -93,4 +96,22 @@ pub fn Sampler.report(self) -> Report {
   })
 
   Report { chains, swaps: @run.tally.swaps, round_trips: @run.tally.round_trips }
+}
+
+// Returns the whole run as bytes, with its generator and the samples that haven't been taken. It
+// can be called at any time, even during warm-up. It fails if a state nests too deeply to be read
+// back.
+pub fn Sampler.checkpoint<State: Copy + Bytes<Anywhere>, Rng: Generator + Bytes<Anywhere>>(
+  self,
+) -> List<u8> fails TooDeep {
+  checkpoints.encode(@model, @run)
+}
+
+// Picks up a run where its checkpoint was made. The model has to be the same one. It's refused if
+// its list of moves differs, or if it gives another weight to a state that a chain is in.
+pub fn Sampler.resume<State: Copy + Bytes<Anywhere>, Rng: Generator + Bytes<Anywhere>>(
+  take model: Model<State, Rng>,
+  checkpoint: [u8],
+) -> Sampler<State, Rng> fails CheckpointError {
+  Sampler { run: checkpoints.decode(model, checkpoint), model }
 }

@@ -1,6 +1,7 @@
 // Moves the temperatures until every pair of neighbors rejects the same share of its swaps, which
 // gives the most round trips. The method is from Syed, Bouchard-Côté, Deligiannidis and Doucet,
 // "Non-reversible parallel tempering" (2022).
+import bytes { Bytes }
 import ./ladders { BadLadder, Ladder }
 
 // Fewer sweeps than this say too little about the rejection rates.
@@ -9,6 +10,8 @@ const shortest_round = 16
 // The sweeps of the current round of tuning, and for each pair of neighbors, the sum of its chances
 // of rejecting a swap. That's less noisy than a count of the rejections.
 internal type Round { sweeps: Size = 0, pub readonly rejections: List<F64> }
+
+pub Round is Bytes
 
 internal fn Round.new(pairs: Size) -> Round { Round { rejections: List.filled(pairs, 0.0) } }
 
