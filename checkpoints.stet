@@ -49,7 +49,7 @@ internal fn decode<State: Owned + Bytes<Anywhere>, Rng: Generator + Bytes<Anywhe
 
   if not run.tally.moves.all(counts => counts.size == moves.size) { fail :unreadable }
   if moves != saved_moves(model) { fail :different_moves }
-  if not run.points.all(point => model.agrees_with(point)) { fail :different_weights }
+  if not run.agrees_with(model) { fail :different_weights }
   run
 }
 

@@ -43,7 +43,7 @@ ModelError is Shown {
 }
 
 pub type Model<State: Owned, Rng: Generator = random.Rng> {
-  log_weight: fn(State) -> F64,
+  pub readonly log_weight: fn(State) -> F64,
   pub readonly moves: List<Move<State, Rng>>,
   total_frequency: Int,
   // For each move, the log of how much more often its reverse is picked than it is.
@@ -90,6 +90,11 @@ fn Move.undoes(self, other: Move<State, Rng>) -> Bool { @name == (other.undone_b
 
 // Returns none for a state of zero weight.
 internal fn Model.weigh(self, take state: State) -> Point<State>? fails ModelError {
+  claim fails == (@log_weight(old state).is_nan() or @log_weight(old state) == F64.infinity())
+  claim if succeeds {
+    (result is none) == (@log_weight(old state) == -F64.infinity())
+  }
+
   log_weight = @log_weight(state)
   if log_weight == -F64.infinity() { return none }
   if not log_weight.is_finite() { fail :bad_log_weight(log_weight) }
@@ -104,6 +109,8 @@ internal fn Model.agrees_with(self, point: Point<State>) -> Bool {
 // Tries one move, on the target whose weights are raised to the power 1 / temperature.
 internal fn Model.step(self, current: Point<State>, temperature: F64, edit rng: Rng) -> Step<State>
     fails ModelError {
+  claim if succeeds and result.accepted is some(point) { @agrees_with(point) }
+
   move = @pick_move(edit rng)
   rejected = Step<State> { move, accepted: none }
   proposal = @moves[move].propose(current.state, edit rng) else return rejected

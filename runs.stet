@@ -2,7 +2,7 @@
 import bytes { Bytes }
 import ./generators { Generator, happens }
 import ./ladders { Ladder }
-import ./models { Model, ModelError, Point, acceptance_chance }
+import ./models { Model, ModelError, Point, Step, acceptance_chance }
 import ./tallies { Tally }
 import ./tuning { Round, ends_round, rebalance }
 
@@ -35,6 +35,9 @@ internal type Run<State: Owned, Rng: Generator> {
   claim @points.size == @ladder.temperatures.size and @tally.moves.size == @points.size
   claim @round.rejections.size == @points.size - 1
 
+  // Tuning is over before any sample is kept.
+  claim if @sweeps <= @warm_up { @samples.is_empty() }
+
 pub Run<State: Bytes<For>, Rng: Generator + Bytes<For>> is Bytes
 
 internal fn Run.new<State: Owned + Copy, Rng: Generator>(
@@ -63,10 +66,27 @@ internal fn Run.kept(self) -> Int {
   if @is_warming_up() { 0 } else { (@sweeps - @warm_up) / @keep_every }
 }
 
+// Whether each chain's stored weight is the one that the model gives its state.
+internal fn Run.agrees_with(self, model: Model<State, Rng>) -> Bool {
+  @points.all(point => model.agrees_with(point))
+}
+
 internal fn Run.take_samples(edit self) -> List<State> { replace(edit @samples, []) }
 
 internal fn Run.sweep<State: Owned + Copy, Rng: Generator>(edit self, model: Model<State, Rng>)
     fails ModelError {
+  claim if fails { identical(self, old self) } else { @sweeps == old @sweeps + 1 }
+  claim if (old self).agrees_with(model) { @agrees_with(model) }
+  claim if old @sweeps >= @warm_up { identical(@ladder, old @ladder) }
+
+  // A sample is kept whenever one is due, whatever was rejected, and it's the coldest chain's
+  // state.
+  claim if succeeds and @sweeps > @warm_up and (@sweeps - @warm_up) % @keep_every == 0 {
+    identical(@samples, old @samples + [@points[0].state])
+  } else {
+    identical(@samples, old @samples)
+  }
+
   @move_chains(model)
   @swap_neighbors()
 
@@ -79,12 +99,31 @@ internal fn Run.sweep<State: Owned + Copy, Rng: Generator>(edit self, model: Mod
 
 // The user's functions all run before anything is changed, so a failure leaves no half-made sweep.
 fn Run.move_chains(edit self, model: Model<State, Rng>) fails ModelError {
-  var rng = copy @rng
-  steps = List.filled_by(@points.size, chain => {
-    model.step(@points[chain], @ladder.temperatures[chain], edit rng)
-  })
+  claim if (old self).agrees_with(model) { @agrees_with(model) }
+
+  var rng = copy @rng, steps = List<Step<State>>()
+  steps.reserve(@points.size)
+  for chain, point in @points {
+    invariant steps.size == chain
+    invariant every step in steps {
+      if step.accepted is some(next) { model.agrees_with(next) }
+    }
+
+    steps.push(model.step(point, @ladder.temperatures[chain], edit rng))
+  }
 
   @rng = rng
+  @apply(steps)
+}
+
+fn Run.apply(edit self, take steps: List<Step<State>>) {
+  require steps.size == @points.size
+
+  // A chain whose move was rejected stays where it was.
+  claim every chain, step in old steps {
+    identical(@points[chain], step.accepted else old @points[chain])
+  }
+
   for chain, step in take steps {
     @tally.record_move(chain, step.move, step.accepted is not none)
     if take step.accepted is some(point) { @points[chain] = point }
@@ -94,6 +133,9 @@ fn Run.move_chains(edit self, model: Model<State, Rng>) fails ModelError {
 // Even and odd pairs take turns, so a state whose swaps are accepted keeps going the same way along
 // the ladder. With pairs picked at random it would wander, and take far longer to reach an end.
 fn Run.swap_neighbors(edit self) {
+  // A swap neither loses a state nor makes one up.
+  claim is_permutation(@points, old @points)
+
   for colder in @sweeps % 2..@points.size - 1 by 2 {
     is_accepted = happens(swap_chance(@ladder, @points, colder), edit @rng)
     @tally.record_swap(colder, is_accepted)

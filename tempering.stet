@@ -29,6 +29,16 @@ pub type Sampler<State: Owned + Copy, Rng: Generator = random.Rng> {
   model: Model<State, Rng>,
   run: Run<State, Rng>,
 }
+  // No chain is ever in a state of zero weight, and none goes by another state's weight.
+  claim every point in @run.points { @model.log_weight(point.state) > -F64.infinity() }
+  claim @run.agrees_with(@model)
+
+  // Once warm-up is over, it stays over, and the temperatures are final.
+  claim every method {
+    if not (old self).is_warming_up() {
+      not @is_warming_up() and identical(@ladder(), (old self).ladder())
+    }
+  }
 
 // What has happened since warm-up ended, or during warm-up, what has happened so far.
 pub data Report {
@@ -63,11 +73,17 @@ pub fn Sampler.new(
 // Makes this many more sweeps, whether or not they're part of warm-up. If one fails, the sampler is
 // left as it was after the sweep before, with its samples.
 pub fn Sampler.advance(edit self, sweeps: Size) fails ModelError {
+  claim if succeeds { @sweeps() == (old self).sweeps() + sweeps }
+
   for _ in 0..sweeps { @run.sweep(@model) }
 }
 
 // Finishes warm-up, and goes on until `total` samples have been kept since the run began.
 pub fn Sampler.run_until(edit self, total: Size) fails ModelError {
+  claim if succeeds {
+    not @is_warming_up() and @kept() == max(total, (old self).kept())
+  }
+
   while @is_warming_up() or @kept() < total { @run.sweep(@model) }
 }
 
@@ -75,7 +91,11 @@ pub fn Sampler.run_until(edit self, total: Size) fails ModelError {
 pub fn Sampler.samples(self) -> [State] { @run.samples }
 
 // Removes the samples and returns them, so that a long run needn't hold them all.
-pub fn Sampler.take_samples(edit self) -> List<State> { @run.take_samples() }
+pub fn Sampler.take_samples(edit self) -> List<State> {
+  claim identical(result, (old self).samples()) and @samples().is_empty()
+
+  @run.take_samples()
+}
 
 // How many samples have been kept since the run began, including those that were taken.
 pub fn Sampler.kept(self) -> Int { @run.kept() }

@@ -35,6 +35,8 @@ internal fn ends_round(sweeps: Size, warm_up: Size) -> Bool {
 // given a width by its rate, and the temperatures are put at equal steps of the total width.
 internal fn rebalance(ladder: Ladder, rejection_rates: [F64]) -> Ladder {
   require rejection_rates.size == ladder.temperatures.size - 1
+  claim result.temperatures.size == ladder.temperatures.size
+  claim result.temperatures.last() == ladder.temperatures.last()
 
   pairs = rejection_rates.size
   widths = rejection_rates.map(width_of)
