@@ -2,8 +2,8 @@
 import bytes { Anywhere, Bytes }
 import crc
 import ./generators { Generator }
-import ./models { Frequency, Model }
-import ./runs { Run }
+import ./models { Frequency, Model, Point }
+import ./runs { Progress, Run }
 
 pub type CheckpointError = unreadable | different_moves | different_weights
 
@@ -20,9 +20,9 @@ CheckpointError is Shown {
 // A model's functions can't be saved, so this is all that's known of a move.
 data SavedMove { name: Text, frequency: Frequency, undone_by: Text? }
 
-data Checkpoint<State: Owned, Rng: Generator> { moves: List<SavedMove>, run: Run<State, Rng> }
-
-Checkpoint<State: Bytes<For>, Rng: Generator + Bytes<For>> is Bytes
+// A checkpoint is this header, then the generator, the chains' states and the samples. They aren't
+// one generic record, since the compiler can't prove the guards of its reader for an importer.
+data Header is Bytes { moves: List<SavedMove>, progress: Progress, log_weights: List<F64> }
 
 // The bytes end with a CRC-32 of the rest. Without it, a damaged generator or state could read back
 // as a valid one, and quietly give a different run.
@@ -32,8 +32,12 @@ internal fn encode<State: Owned + Copy + Bytes<Anywhere>, Rng: Generator + Bytes
   model: Model<State, Rng>,
   run: Run<State, Rng>,
 ) -> List<u8> fails TooDeep {
-  var saved = List<u8>()
-  bytes.encode_deep_to(Checkpoint { moves: saved_moves(model), run }, edit saved)
+  log_weights = run.points.map(point => point.log_weight)
+  var saved =
+    bytes.encode(Header { moves: saved_moves(model), progress: run.progress, log_weights })
+  bytes.encode_deep_to(run.rng, edit saved)
+  bytes.encode_deep_to(run.points.map(point => point.state), edit saved)
+  bytes.encode_deep_to(run.samples, edit saved)
   saved.put_le32(crc.crc32(0, saved))
   saved
 }
@@ -44,13 +48,36 @@ internal fn decode<State: Owned + Bytes<Anywhere>, Rng: Generator + Bytes<Anywhe
 ) -> Run<State, Rng> fails CheckpointError {
   end = saved.size - checksum_size
   if end < 0 or saved.le32(end) != crc.crc32(0, saved[..end]) { fail :unreadable }
-  checkpoint = bytes.try_decode<Checkpoint<State, Rng>>(saved[..end]) else fail :unreadable
-  Checkpoint { moves, run } = take checkpoint
 
-  if not run.tally.moves.all(counts => counts.size == moves.size) { fail :unreadable }
-  if moves != saved_moves(model) { fail :different_moves }
-  if not run.agrees_with(model) { fail :different_weights }
-  run
+  var at = 0
+  header = bytes.try_decode_at<Header>(saved[..end], edit at) else fail :unreadable
+  rng = bytes.try_decode_at<Rng>(saved[..end], edit at) else fail :unreadable
+  states = bytes.try_decode_at<List<State>>(saved[..end], edit at) else fail :unreadable
+  samples = bytes.try_decode<List<State>>(saved[at..end]) else fail :unreadable
+  if not header.progress.tally.moves.all(counts => counts.size == header.moves.size) {
+    fail :unreadable
+  }
+
+  if header.moves != saved_moves(model) { fail :different_moves }
+  points = weigh_all(model, states) else fail :different_weights
+  if points.map(point => point.log_weight) != header.log_weights { fail :different_weights }
+  Run<State, Rng>.of_parts(header.progress, points, rng, samples) else fail :unreadable
+}
+
+// Returns none if the model gives any of the states a weight that no chain can have had.
+fn weigh_all<State: Owned, Rng: Generator>(
+  model: Model<State, Rng>,
+  take states: List<State>,
+) -> List<Point<State>>? {
+  claim if result is some(points) { model.gives_weight_to_all(points) }
+
+  var points = List<Point<State>>()
+  for state in take states {
+    weighed = model.weigh(state) catch _ { return none }
+    points.push(try weighed)
+  }
+
+  points
 }
 
 fn saved_moves<State: Owned, Rng: Generator>(model: Model<State, Rng>) -> List<SavedMove> {

@@ -1,5 +1,4 @@
 // What the user wants to sample and how to move around in it, and one Metropolis-Hastings step.
-import bytes { Bytes }
 import random
 import ./generators { Generator, below, happens }
 
@@ -43,7 +42,7 @@ ModelError is Shown {
 }
 
 pub type Model<State: Owned, Rng: Generator = random.Rng> {
-  pub readonly log_weight: fn(State) -> F64,
+  log_weight: fn(State) -> F64,
   pub readonly moves: List<Move<State, Rng>>,
   total_frequency: Int,
   // For each move, the log of how much more often its reverse is picked than it is.
@@ -55,8 +54,6 @@ pub type Model<State: Owned, Rng: Generator = random.Rng> {
 // A state whose weight isn't zero, with its log weight, so that each state is weighed only once.
 internal type Point<State: Owned> { pub readonly state: State, pub readonly log_weight: F64 }
   claim @log_weight.is_finite()
-
-pub Point<State: Bytes<For>> is Bytes
 
 // One step of a chain: the position of the move that was tried, and where it led if it was
 // accepted.
@@ -101,15 +98,19 @@ internal fn Model.weigh(self, take state: State) -> Point<State>? fails ModelErr
   Point { state, log_weight }
 }
 
-// Whether a point has the weight that this model gives its state.
-internal fn Model.agrees_with(self, point: Point<State>) -> Bool {
-  @log_weight(point.state) == point.log_weight
+// Whether the model gives a point's state some weight, and it's the weight that's stored with it.
+internal spec fn Model.gives_weight_to(self, point: Point<State>) -> Bool {
+  @log_weight(point.state) > -F64.infinity() and @log_weight(point.state) == point.log_weight
+}
+
+internal spec fn Model.gives_weight_to_all(self, points: [Point<State>]) -> Bool {
+  every point in points { @gives_weight_to(point) }
 }
 
 // Tries one move, on the target whose weights are raised to the power 1 / temperature.
 internal fn Model.step(self, current: Point<State>, temperature: F64, edit rng: Rng) -> Step<State>
     fails ModelError {
-  claim if succeeds and result.accepted is some(point) { @agrees_with(point) }
+  claim if succeeds and result.accepted is some(point) { @gives_weight_to(point) }
 
   move = @pick_move(edit rng)
   rejected = Step<State> { move, accepted: none }

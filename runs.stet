@@ -18,27 +18,44 @@ pub data Settings {
   keep_every: Interval = 1,
 }
 
-internal type Run<State: Owned, Rng: Generator> {
+// The part of a run that holds none of the user's types.
+internal type Progress {
   warm_up: Size,
   keep_every: Interval,
   pub readonly ladder: Ladder,
-  // Where each chain is, coldest first.
-  pub readonly points: List<Point<State>>,
-  rng: Rng,
-  // With a default here, the compiler can't prove the guards of the reader that it generates.
-  pub readonly sweeps: Size,
-  // The samples that the user hasn't taken yet.
-  pub readonly samples: List<State> = [],
+  pub readonly sweeps: Size = 0,
   pub readonly tally: Tally,
   round: Round,
 }
-  claim @points.size == @ladder.temperatures.size and @tally.moves.size == @points.size
-  claim @round.rejections.size == @points.size - 1
+  claim @tally.moves.size == @ladder.temperatures.size
+  claim @round.rejections.size == @ladder.temperatures.size - 1
+
+pub Progress is Bytes
+
+internal fn Progress.is_warming_up(self) -> Bool { @sweeps < @warm_up }
+
+// How many samples have been kept in all, including those that were taken.
+internal fn Progress.kept(self) -> Int {
+  if @is_warming_up() { 0 } else { (@sweeps - @warm_up) / @keep_every }
+}
+
+// Whether the latest sweep is one that gives a sample.
+spec fn Progress.is_sample_due(self) -> Bool {
+  @sweeps > @warm_up and (@sweeps - @warm_up) % @keep_every == 0
+}
+
+internal type Run<State: Owned, Rng: Generator> {
+  pub readonly progress: Progress,
+  // Where each chain is, coldest first.
+  pub readonly points: List<Point<State>>,
+  pub readonly rng: Rng,
+  // The samples that the user hasn't taken yet.
+  pub readonly samples: List<State> = [],
+}
+  claim @points.size == @progress.ladder.temperatures.size
 
   // Tuning is over before any sample is kept.
-  claim if @sweeps <= @warm_up { @samples.is_empty() }
-
-pub Run<State: Bytes<For>, Rng: Generator + Bytes<For>> is Bytes
+  claim if @progress.sweeps <= @progress.warm_up { @samples.is_empty() }
 
 internal fn Run.new<State: Owned + Copy, Rng: Generator>(
   model: Model<State, Rng>,
@@ -47,41 +64,42 @@ internal fn Run.new<State: Owned + Copy, Rng: Generator>(
   settings: Settings,
 ) -> Run<State, Rng> {
   chains = settings.ladder.temperatures.size
-  Run {
+  progress = Progress {
     warm_up: settings.warm_up,
     keep_every: settings.keep_every,
     ladder: settings.ladder,
-    points: List.filled(chains, start),
-    rng,
-    sweeps: 0,
     tally: Tally.new(chains, model.moves.size),
     round: Round.new(chains - 1),
   }
+
+  Run { progress, points: List.filled(chains, start), rng }
 }
 
-internal fn Run.is_warming_up(self) -> Bool { @sweeps < @warm_up }
-
-// How many samples have been kept in all, including those that were taken.
-internal fn Run.kept(self) -> Int {
-  if @is_warming_up() { 0 } else { (@sweeps - @warm_up) / @keep_every }
-}
-
-// Whether each chain's stored weight is the one that the model gives its state.
-internal fn Run.agrees_with(self, model: Model<State, Rng>) -> Bool {
-  @points.all(point => model.agrees_with(point))
+// Puts a saved run back together. Returns none if the parts can't have come from one run.
+internal fn Run.of_parts(
+  take progress: Progress,
+  take points: List<Point<State>>,
+  take rng: Rng,
+  take samples: List<State>,
+) -> Run<State, Rng>? {
+  if points.size != progress.ladder.temperatures.size { return none }
+  if samples.size > progress.kept() { return none }
+  Run { progress, points, rng, samples }
 }
 
 internal fn Run.take_samples(edit self) -> List<State> { replace(edit @samples, []) }
 
 internal fn Run.sweep<State: Owned + Copy, Rng: Generator>(edit self, model: Model<State, Rng>)
     fails ModelError {
-  claim if fails { identical(self, old self) } else { @sweeps == old @sweeps + 1 }
-  claim if (old self).agrees_with(model) { @agrees_with(model) }
-  claim if old @sweeps >= @warm_up { identical(@ladder, old @ladder) }
+  claim if fails { identical(self, old self) } else { @progress.sweeps == old @progress.sweeps + 1 }
+  claim if model.gives_weight_to_all(old @points) { model.gives_weight_to_all(@points) }
+  claim if old @progress.sweeps >= @progress.warm_up {
+    identical(@progress.ladder, old @progress.ladder)
+  }
 
   // A sample is kept whenever one is due, whatever was rejected, and it's the coldest chain's
   // state.
-  claim if succeeds and @sweeps > @warm_up and (@sweeps - @warm_up) % @keep_every == 0 {
+  claim if succeeds and @progress.is_sample_due() {
     identical(@samples, old @samples + [@points[0].state])
   } else {
     identical(@samples, old @samples)
@@ -90,26 +108,24 @@ internal fn Run.sweep<State: Owned + Copy, Rng: Generator>(edit self, model: Mod
   @move_chains(model)
   @swap_neighbors()
 
-  kept_before = @kept()
-  @sweeps += 1
-  if @sweeps <= @warm_up { @tune() }
-  if @kept() > kept_before { @samples.push(@points[0].state) }
-  if @sweeps == @warm_up { @tally = Tally.new(@points.size, model.moves.size) }
+  kept_before = @progress.kept()
+  @progress.end_sweep(@points, model.moves.size)
+  if @progress.kept() > kept_before { @samples.push(@points[0].state) }
 }
 
 // The user's functions all run before anything is changed, so a failure leaves no half-made sweep.
 fn Run.move_chains(edit self, model: Model<State, Rng>) fails ModelError {
-  claim if (old self).agrees_with(model) { @agrees_with(model) }
+  claim if model.gives_weight_to_all(old @points) { model.gives_weight_to_all(@points) }
 
   var rng = copy @rng, steps = List<Step<State>>()
   steps.reserve(@points.size)
   for chain, point in @points {
     invariant steps.size == chain
     invariant every step in steps {
-      if step.accepted is some(next) { model.agrees_with(next) }
+      if step.accepted is some(next) { model.gives_weight_to(next) }
     }
 
-    steps.push(model.step(point, @ladder.temperatures[chain], edit rng))
+    steps.push(model.step(point, @progress.ladder.temperatures[chain], edit rng))
   }
 
   @rng = rng
@@ -125,7 +141,7 @@ fn Run.apply(edit self, take steps: List<Step<State>>) {
   }
 
   for chain, step in take steps {
-    @tally.record_move(chain, step.move, step.accepted is not none)
+    @progress.tally.record_move(chain, step.move, step.accepted is not none)
     if take step.accepted is some(point) { @points[chain] = point }
   }
 }
@@ -136,19 +152,25 @@ fn Run.swap_neighbors(edit self) {
   // A swap neither loses a state nor makes one up.
   claim is_permutation(@points, old @points)
 
-  for colder in @sweeps % 2..@points.size - 1 by 2 {
-    is_accepted = happens(swap_chance(@ladder, @points, colder), edit @rng)
-    @tally.record_swap(colder, is_accepted)
+  for colder in @progress.sweeps % 2..@points.size - 1 by 2 {
+    is_accepted = happens(swap_chance(@progress.ladder, @points, colder), edit @rng)
+    @progress.tally.record_swap(colder, is_accepted)
     if is_accepted { @points.swap(colder, colder + 1) }
   }
 }
 
-fn Run.tune(edit self) {
-  @round.record_sweep(colder => swap_chance(@ladder, @points, colder))
+// Counts a sweep that left the chains at these points, and during warm-up, learns from it.
+fn Progress.end_sweep<State: Owned>(edit self, points: [Point<State>], moves: Size) {
+  @sweeps += 1
+  if @sweeps > @warm_up { return }
+
+  @round.record_sweep(colder => swap_chance(@ladder, points, colder))
   if ends_round(@sweeps, @warm_up) {
     @ladder = rebalance(@ladder, @round.rejection_rates())
-    @round = Round.new(@points.size - 1)
+    @round = Round.new(@round.rejections.size)
   }
+
+  if @sweeps == @warm_up { @tally = Tally.new(@tally.moves.size, moves) }
 }
 
 // The chance of accepting a swap between this chain and the next hotter one.

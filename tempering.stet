@@ -29,9 +29,11 @@ pub type Sampler<State: Owned + Copy, Rng: Generator = random.Rng> {
   model: Model<State, Rng>,
   run: Run<State, Rng>,
 }
-  // No chain is ever in a state of zero weight, and none goes by another state's weight.
-  claim every point in @run.points { @model.log_weight(point.state) > -F64.infinity() }
-  claim @run.agrees_with(@model)
+  // No chain is ever in a state of zero weight. This isn't a claim about every value of the type,
+  // since it calls the user's log weight, which their program would then have to prove safe.
+  claim every method {
+    if (old self).has_weight() { @has_weight() }
+  }
 
   // Once warm-up is over, it stays over, and the temperatures are final.
   claim every method {
@@ -39,6 +41,8 @@ pub type Sampler<State: Owned + Copy, Rng: Generator = random.Rng> {
       not @is_warming_up() and identical(@ladder(), (old self).ladder())
     }
   }
+
+spec fn Sampler.has_weight(self) -> Bool { @model.gives_weight_to_all(@run.points) }
 
 // What has happened since warm-up ended, or during warm-up, what has happened so far.
 pub data Report {
@@ -66,6 +70,8 @@ pub fn Sampler.new(
   take rng: Rng,
   settings: Settings,
 ) -> Sampler<State, Rng> fails ZeroWeightStart | ModelError {
+  claim if succeeds { result.has_weight() }
+
   point = model.weigh(start) else fail ZeroWeightStart {}
   Sampler { run: Run<State, Rng>.new(model, point, rng, settings), model }
 }
@@ -98,24 +104,27 @@ pub fn Sampler.take_samples(edit self) -> List<State> {
 }
 
 // How many samples have been kept since the run began, including those that were taken.
-pub fn Sampler.kept(self) -> Int { @run.kept() }
+pub fn Sampler.kept(self) -> Int { @run.progress.kept() }
 
 // How many sweeps have been made, including warm-up.
-pub fn Sampler.sweeps(self) -> Int { @run.sweeps }
+pub fn Sampler.sweeps(self) -> Int { @run.progress.sweeps }
 
-pub fn Sampler.is_warming_up(self) -> Bool { @run.is_warming_up() }
+pub fn Sampler.is_warming_up(self) -> Bool { @run.progress.is_warming_up() }
 
 // The temperatures now. After warm-up they're final, and can start another run.
-pub fn Sampler.ladder(self) -> Ladder { @run.ladder }
+pub fn Sampler.ladder(self) -> Ladder { @run.progress.ladder }
 
 pub fn Sampler.report(self) -> Report {
   chains = List.filled_by(@run.points.size, chain => {
     var moves = Map<Text, Acceptance>()
-    for position, move in @model.moves { moves[move.name] = @run.tally.moves[chain][position] }
-    ChainReport { temperature: @run.ladder.temperatures[chain], moves }
+    for position, move in @model.moves {
+      moves[move.name] = @run.progress.tally.moves[chain][position]
+    }
+
+    ChainReport { temperature: @run.progress.ladder.temperatures[chain], moves }
   })
 
-  Report { chains, swaps: @run.tally.swaps, round_trips: @run.tally.round_trips }
+  Report { chains, swaps: @run.progress.tally.swaps, round_trips: @run.progress.tally.round_trips }
 }
 
 // Returns the whole run as bytes, with its generator and the samples that haven't been taken. It
@@ -133,5 +142,7 @@ pub fn Sampler.resume<State: Copy + Bytes<Anywhere>, Rng: Generator + Bytes<Anyw
   take model: Model<State, Rng>,
   checkpoint: [u8],
 ) -> Sampler<State, Rng> fails CheckpointError {
+  claim if succeeds { result.has_weight() }
+
   Sampler { run: checkpoints.decode(model, checkpoint), model }
 }

@@ -74,8 +74,8 @@ test "a forged checkpoint with a good checksum is refused, or runs without a pan
 
 test "a checkpoint is refused by a model that has changed" {
   saved = saved_midway()
-  deeper = Model<F64>.new(two_wells(_, 9.5), [nudging])
-  expect Sampler<F64>.resume(deeper, saved) fails :different_weights
+  reweighed = Model<F64>.new(two_wells(_, each(9.5, F64.infinity(), -F64.infinity())), [nudging])
+  expect Sampler<F64>.resume(reweighed, saved) fails :different_weights
 
   renamed = Move { ..nudging, name: "push" }
   moves = each<List<Move<F64>>>([renamed], [nudging, renamed], [Move { ..nudging, frequency: 2 }])
