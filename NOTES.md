@@ -16,3 +16,15 @@
 6. Resuming from a checkpoint gives exactly the run that I'd have had without stopping.
 7. The counts say what happened, and a round trip is only counted when a state has gone from the
    hottest chain to the coldest and back.
+
+## Other rules that a user would notice
+- Every chain starts in the one state that the user gives. A start of zero weight is refused.
+- The last quarter of warm-up doesn't tune, so that the chains settle at their final temperatures. A
+  warm-up of 20 sweeps or fewer doesn't tune at all.
+- If tuning would make two temperatures equal by rounding, that round leaves the ladder as it was.
+- A ladder may be the single temperature 1. That's plain Metropolis-Hastings, with no round trips.
+- A round trip counts only if all of it came after warm-up. A state that starts in the hottest chain
+  has begun one.
+- A proposal with no way back (a `log_backward` of minus infinity) is rejected. Any other odds that
+  aren't finite are a failure.
+- After a failure the generator is back where it was, so trying again fails in the same way.

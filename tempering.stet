@@ -1,4 +1,11 @@
-// Parallel tempering over any type of state.
+// Samples any type of state by parallel tempering: Metropolis-Hastings chains run on flatter and
+// flatter versions of the target, and neighbors swap states, so that separate peaks can be reached.
+//
+//     model = Model<F64>.new(log_weight, [Move { name: "nudge", propose: nudge }])
+//     settings = Settings { ladder: Ladder.geometric(6, 40.0) }
+//     var sampler = Sampler<F64>.new(model, start, random.new(seed), settings)
+//     sampler.run_until(100_000)
+//     samples = sampler.take_samples()
 
 pub module
 
