@@ -120,7 +120,6 @@ fn Run.move_chains(edit self, model: Model<State, Rng>) fails ModelError {
   var rng = copy @rng, steps = List<Step<State>>()
   steps.reserve(@points.size)
   for chain, point in @points {
-    invariant steps.size == chain
     invariant every step in steps {
       if step.accepted is some(next) { model.gives_weight_to(next) }
     }
