@@ -63,6 +63,10 @@ internal fn Run.new<State: Owned + Copy, Rng: Generator>(
   take rng: Rng,
   settings: Settings,
 ) -> Run<State, Rng> {
+  claim result.progress.sweeps == 0 and identical(result.progress.ladder, settings.ladder)
+  claim result.progress.warm_up == settings.warm_up
+  claim result.progress.keep_every == settings.keep_every
+
   chains = settings.ladder.temperatures.size
   progress = Progress {
     warm_up: settings.warm_up,
@@ -93,6 +97,11 @@ internal fn Run.sweep<State: Owned + Copy, Rng: Generator>(edit self, model: Mod
     fails ModelError {
   claim if fails { identical(self, old self) } else { @progress.sweeps == old @progress.sweeps + 1 }
   claim if model.gives_weight_to_all(old @points) { model.gives_weight_to_all(@points) }
+
+  // Only the temperatures between the two ends can change, and only during warm-up.
+  claim @progress.warm_up == old @progress.warm_up
+  claim @progress.keep_every == old @progress.keep_every
+  claim @progress.ladder.temperatures.last() == (old @progress.ladder).temperatures.last()
   claim if old @progress.sweeps >= @progress.warm_up {
     identical(@progress.ladder, old @progress.ladder)
   }
