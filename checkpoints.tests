@@ -26,3 +26,21 @@ test "a missing chain, or a sample from warm-up, is refused" {
   expect Run<Int, random.Rng>.of_parts(run.progress, run.points[1..], run.rng, []) is none
   expect Run<Int, random.Rng>.of_parts(run.progress, run.points, run.rng, [0]) is none
 }
+
+test "another weight for any one chain's state is refused" {
+  var weights = [1.0, 2.0, 3.0]
+  model = walk_over(weights)
+
+  // Chain i is in state i.
+  points = List.filled_by(3, i => model.weigh(i) else panic("no weight here is zero"))
+  settings = Settings { ladder: Ladder.geometric(3, 4.0) }
+  start = Run<Int, random.Rng>.new(model, points[0], random.new(1), settings)
+  run = Run<Int, random.Rng>.of_parts(start.progress, points, start.rng, [])
+    else panic("there's a point for each chain")
+
+  saved = encode(model, run)
+  expect decode(model, saved) succeeds
+
+  weights[each(0..3)] *= each(0.0, 0.999999, 1.000001, F64.infinity(), F64.nan())
+  expect decode(walk_over(weights), saved) fails :different_weights
+}

@@ -82,6 +82,33 @@ test "a checkpoint is refused by a model that has changed" {
   expect Sampler<F64>.resume(Model<F64>.new(two_wells(_, 9.0), moves), saved) fails :different_moves
 }
 
+// Each move is its name, and the name of the one that undoes it.
+fn with_moves(moves: [(Text, Text?)]) -> Model<F64> {
+  named = moves.map(((name, undone_by)) => Move { ..nudging, name, undone_by })
+  Model<F64>.new(two_wells(_, 9.0), named)
+}
+
+test "the same moves are refused if they're paired or ordered differently" {
+  models = [
+    with_moves([("a", none), ("b", none), ("c", none), ("d", none)]),
+    with_moves([("a", none), ("b", none), ("d", none), ("c", none)]),
+    with_moves([("a", none), ("b", none), ("c", "d"), ("d", "c")]),
+    with_moves([("a", "b"), ("b", "a"), ("c", "d"), ("d", "c")]),
+    with_moves([("a", "c"), ("b", "d"), ("c", "a"), ("d", "b")]),
+  ]
+
+  made_with = each(0..models.size)
+  settings = Settings { ladder: Ladder.geometric(2, 4.0) }
+  saved = Sampler<F64>.new(models[made_with], 0.5, random.new(1), settings).checkpoint()
+  for position, model in models {
+    if position == made_with {
+      expect Sampler<F64>.resume(model, saved) succeeds
+    } else {
+      expect Sampler<F64>.resume(model, saved) fails :different_moves
+    }
+  }
+}
+
 // A state that nests and a generator, both of the user's own.
 type Vine is Bytes = tip | stem(Vine)
 
