@@ -6,7 +6,10 @@ import tempering { Ladder, Model, Move, Proposal, Sampler, Settings }
 // Five states. A move from state i picks state j by the shares in row i of its table.
 type Weights = [u8; 5]
 type Table = [Weights; 5]
-data PlainMove { table: Table, frequency: u8 }
+
+// `undone_by` is the position of the move that undoes this one, which may be its own.
+data PlainMove { table: Table, frequency: u8, undone_by: Int }
+data PlainModel { weights: Weights, moves: List<PlainMove> }
 
 fn chance_in(table: Table, from: Int, to: Int) -> F64 {
   if table[from][to] == 0 { 0.0 } else { F64(table[from][to]) / table[from].sum(F64) }
@@ -20,22 +23,54 @@ fn destination(table: Table, from: Int, edit rng: random.Rng) -> Int? {
 data Traveler { state: Int, ends: Text }
 
 data PlainRun {
+  model: PlainModel,
+  settings: Settings,
+  temperatures: List<F64>,
   rng: random.Rng,
   travelers: List<Traveler>,
+  sweeps: Int = 0,
   samples: List<Int> = [],
   // Each try, as its chain, what it was, and whether it was accepted.
   tries: List<(Int, Text, Bool)> = [],
 }
 
-fn PlainRun.try_move(edit self, chain: Int, flattened: [F64], moves: [PlainMove]) {
+fn PlainRun.new(model: PlainModel, seed: Int, settings: Settings) -> PlainRun {
+  temperatures = settings.ladder.temperatures
+  travelers = List.filled(temperatures.size, Traveler { state: 0, ends: "" })
+  var run = PlainRun { model, settings, temperatures, rng: random.new(seed), travelers }
+  run.start_counting()
+  run
+}
+
+fn PlainRun.start_counting(edit self) {
+  @tries.clear()
+  for edit traveler in @travelers { traveler.ends.clear() }
+  @note_ends()
+}
+
+fn PlainRun.note_ends(edit self) {
+  if @travelers.size == 1 { return }
+  for (chain, end) in [(0, "C"), (@travelers.size - 1, "H")] {
+    if not @travelers[chain].ends.ends_with(end) { @travelers[chain].ends.add(end) }
+  }
+}
+
+// A state's weight in this chain's flattened target.
+fn PlainRun.weight(self, chain: Int, state: Int) -> F64 {
+  F64(@model.weights[state]).pow(1.0 / @temperatures[chain])
+}
+
+fn PlainRun.try_move(edit self, chain: Int) {
+  moves = @model.moves
   tickets = List.filled_by(moves.size, i => List.filled(moves[i].frequency, i)).flat_map(all => all)
   pick = tickets[Int((i128(@rng.next()) * tickets.size) >> 64)]
-  table = moves[pick].table
+  move = moves[pick]
+  undo = moves[move.undone_by]
   from = @travelers[chain].state
   var is_accepted = false
-  if destination(table, from, edit @rng) is some(to) and flattened[to] > 0.0 {
-    there = flattened[from] * chance_in(table, from, to)
-    back = flattened[to] * chance_in(table, to, from)
+  if destination(move.table, from, edit @rng) is some(to) and @weight(chain, to) > 0.0 {
+    there = @weight(chain, from) * F64(move.frequency) * chance_in(move.table, from, to)
+    back = @weight(chain, to) * F64(undo.frequency) * chance_in(undo.table, to, from)
     is_accepted = @rng.float() < back / there
     if is_accepted { @travelers[chain].state = to }
   }
@@ -43,44 +78,31 @@ fn PlainRun.try_move(edit self, chain: Int, flattened: [F64], moves: [PlainMove]
   @tries.push((chain, "move {pick}", is_accepted))
 }
 
-fn PlainRun.try_swap(edit self, chain: Int, cold: [F64], hot: [F64]) {
-  (a, b) = (@travelers[chain].state, @travelers[chain + 1].state)
-  is_accepted = @rng.float() < cold[b] * hot[a] / (cold[a] * hot[b])
+fn PlainRun.swap_chance(self, cold: Int) -> F64 {
+  hot = cold + 1
+  (a, b) = (@travelers[cold].state, @travelers[hot].state)
+  min(1.0, @weight(cold, b) * @weight(hot, a) / (@weight(cold, a) * @weight(hot, b)))
+}
+
+fn PlainRun.try_swap(edit self, chain: Int) {
+  is_accepted = @rng.float() < @swap_chance(chain)
   if is_accepted { @travelers.swap(chain, chain + 1) }
   @tries.push((chain, "swap", is_accepted))
 }
 
-fn PlainRun.note_ends(edit self) {
-  for (chain, end) in [(0, "C"), (@travelers.size - 1, "H")] {
-    if not @travelers[chain].ends.ends_with(end) { @travelers[chain].ends.add(end) }
-  }
-}
-
-fn plain_run(
-  weights: Weights,
-  moves: [PlainMove],
-  temperatures: [F64],
-  seed: Int,
-  sweeps: Int,
-) -> PlainRun {
-  targets = temperatures.map(temperature => weights.map(w => F64(w).pow(1.0 / temperature)))
-  var run = PlainRun {
-    rng: random.new(seed),
-    travelers: List.filled(targets.size, Traveler { state: 0, ends: "" }),
+fn PlainRun.sweep(edit self) {
+  for chain in 0..@travelers.size { @try_move(chain) }
+  for chain in 0..@travelers.size - 1 {
+    if chain % 2 == @sweeps % 2 { @try_swap(chain) }
   }
 
-  run.note_ends()
-  for sweep in 0..sweeps {
-    for chain, target in targets { run.try_move(chain, target, moves) }
-    for chain in 0..targets.size - 1 {
-      if chain % 2 == sweep % 2 { run.try_swap(chain, targets[chain], targets[chain + 1]) }
-    }
-
-    run.note_ends()
-    run.samples.push(run.travelers[0].state)
+  @note_ends()
+  @sweeps += 1
+  since_warm_up = @sweeps - @settings.warm_up
+  if since_warm_up == 0 { @start_counting() }
+  if since_warm_up > 0 and since_warm_up % @settings.keep_every == 0 {
+    @samples.push(@travelers[0].state)
   }
-
-  run
 }
 
 fn PlainRun.counts(self, chain: Int, what: Str) -> (Int, Int) {
@@ -88,58 +110,80 @@ fn PlainRun.counts(self, chain: Int, what: Str) -> (Int, Int) {
   (tries.size, tries.count(entry => entry.2))
 }
 
+// About one weight in four is zero, but never the starting state's. Of the four moves, none, two or
+// all are in pairs.
+fn random_model(seed: Int) -> PlainModel {
+  var rng = random.stream(seed, 1)
+  var weights: Weights = [0; 5]
+  for edit weight in weights { weight = u8(rng.below(4).pow(5)) }
+  weights[0] += 1
+
+  pairings = [[0, 1, 2, 3], [2, 1, 0, 3], [3, 2, 1, 0]]
+  moves = pairings[rng.below(3)].map(undone_by => {
+    var table: Table = [[0; 5]; 5]
+    for edit row in table {
+      for edit share in row { share = u8(rng.below(4)) }
+    }
+
+    PlainMove { table, frequency: u8(rng.between(1, 3)), undone_by }
+  })
+
+  PlainModel { weights, moves }
+}
+
 fn log_weight(state: Int, weights: Weights) -> F64 { F64(weights[state]).ln() }
 
-fn propose(from: Int, edit rng: random.Rng, table: Table) -> Proposal<Int>? {
+fn propose(from: Int, edit rng: random.Rng, table: Table, way_back: Table) -> Proposal<Int>? {
   to = try destination(table, from, edit rng)
   Proposal {
     state: to,
     log_forward: chance_in(table, from, to).ln(),
-    log_backward: chance_in(table, to, from).ln(),
+    log_backward: chance_in(way_back, to, from).ln(),
   }
 }
 
-test "a run matches the plain algorithm, draw for draw" (seed: Int) {
-  // About one weight in four is zero, but never the starting state's.
-  var rng = random.stream(seed, 1)
-  var weights: Weights = [0; 5]
-  var moves = List.filled(2, PlainMove { table: [weights; 5], frequency: 1 })
-  for edit weight in weights { weight = u8(rng.below(4).pow(5)) }
-  weights[0] += 1
-  for edit move in moves {
-    move.frequency = u8(rng.between(1, 3))
-    for edit row in move.table {
-      for edit share in row { share = u8(rng.below(4)) }
+fn real_model(plain: PlainModel) -> Model<Int> {
+  moves = List.filled_by(plain.moves.size, position => {
+    move = plain.moves[position]
+    Move<Int> {
+      name: "move {position}",
+      propose: propose(_, _, move.table, plain.moves[move.undone_by].table),
+      frequency: move.frequency,
+      undone_by: if move.undone_by == position { none } else { "move {move.undone_by}" },
     }
-  }
+  })
 
-  temperatures = [1.0, 1.7, 4.0, 9.0, 60.0].first_items(each(2, 3, 5))
-  model = Model<Int>.new(
-    log_weight(_, weights),
-    List.filled_by(moves.size, i => {
-      Move<Int> {
-        name: "move {i}",
-        propose: propose(_, _, moves[i].table),
-        frequency: moves[i].frequency,
-      }
-    }),
-  )
+  Model<Int>.new(log_weight(_, plain.weights), moves)
+}
 
-  settings = Settings { ladder: Ladder.of(temperatures), warm_up: 0 }
-  var sampler = Sampler<Int>.new(model, 0, random.new(seed), settings)
-  sampler.advance(150)
+fn expect_same(sampler: Sampler<Int>, plain: PlainRun) {
   report = sampler.report()
-
-  plain = plain_run(weights, moves, temperatures, seed, 150)
-  expect sampler.samples() == plain.samples
+  expect sampler.samples() == plain.samples and sampler.kept() == plain.samples.size
   expect report.round_trips == plain.travelers.sum(traveler => max(traveler.ends.count("H") - 1, 0))
+  expect report.swaps.size == plain.travelers.size - 1
   for chain, swaps in report.swaps {
     expect (swaps.tried, swaps.accepted) == plain.counts(chain, "swap")
   }
 
+  expect report.chains.size == plain.travelers.size
   for chain, row in report.chains {
+    expect row.moves.keys() == ["move 0", "move 1", "move 2", "move 3"]
     for name, count in row.moves {
       expect (count.tried, count.accepted) == plain.counts(chain, name)
     }
+  }
+}
+
+test "a run matches the plain algorithm, draw for draw" (seed: Int) {
+  model = random_model(seed)
+  ladder = Ladder.of([1.0, 1.7, 4.0, 9.0, 60.0].first_items(each(1, 2, 3, 5)))
+  (warm_up, keep_every) = each((0, 1), (7, 3), (20, 1))
+  settings = Settings { ladder, warm_up, keep_every }
+  var sampler = Sampler<Int>.new(real_model(model), 0, random.new(seed), settings)
+  var plain = PlainRun.new(model, seed, settings)
+  for sweeps in [5, 45, 100] {
+    sampler.advance(sweeps)
+    for _ in 0..sweeps { plain.sweep() }
+    expect_same(sampler, plain)
   }
 }
