@@ -32,6 +32,8 @@ data PlainRun {
   samples: List<Int> = [],
   // Each try, as its chain, what it was, and whether it was accepted.
   tries: List<(Int, Text, Bool)> = [],
+  // For each sweep at the present temperatures, each pair's chance of rejecting a swap.
+  rejections: List<List<F64>> = [],
 }
 
 fn PlainRun.new(model: PlainModel, seed: Int, settings: Settings) -> PlainRun {
@@ -90,6 +92,43 @@ fn PlainRun.try_swap(edit self, chain: Int) {
   @tries.push((chain, "swap", is_accepted))
 }
 
+// Tuning comes three quarters of the way through warm-up, at half of that, and so on down to 16.
+fn is_tuning_due(sweeps: Int, warm_up: Int) -> Bool {
+  last = (3 * warm_up).ceil_div(4)
+  sweeps >= 16 and any halvings in 0..60 { (last >> halvings) == sweeps }
+}
+
+// Reads y at x, on the cubic Hermite spline through the points. Its slope at each point is the
+// gentler of the slopes to that point's neighbors.
+fn spline(xs: [F64], ys: [F64], x: F64) -> F64 {
+  chords = List.filled_by(xs.size - 1, i => (ys[i + 1] - ys[i]) / (xs[i + 1] - xs[i]))
+  slopes = List.filled_by(xs.size, i => min(chords[max(i - 1, 0)], chords[min(i, xs.size - 2)]))
+  left = xs.count(other => other < x) - 1
+  width = xs[left + 1] - xs[left]
+  t = (x - xs[left]) / width
+  from_left = (1.0 + 2.0 * t) * ys[left] + t * width * slopes[left]
+  from_right = (3.0 - 2.0 * t) * ys[left + 1] + (t - 1.0) * width * slopes[left + 1]
+  (1.0 - t).powi(2) * from_left + t.powi(2) * from_right
+}
+
+// Lays the chains out on a line, each pair as far apart as its rejection rate suggests, and then
+// spaces them evenly.
+fn PlainRun.tune(edit self) {
+  pairs = @temperatures.size - 1
+  var positions: List<F64> = [0.0]
+  for pair in 0..pairs {
+    rate = @rejections.sum(row => row[pair]) / F64(@rejections.size)
+    positions.push(positions[pair] + (-(1.0 - 0.9999 * rate.powi(2)).ln()).sqrt() + 0.001)
+  }
+
+  logs = @temperatures.map(temperature => temperature.ln())
+  for chain in 1..pairs {
+    @temperatures[chain] = spline(positions, logs, positions[pairs] * F64(chain) / F64(pairs)).exp()
+  }
+
+  @rejections.clear()
+}
+
 fn PlainRun.sweep(edit self) {
   for chain in 0..@travelers.size { @try_move(chain) }
   for chain in 0..@travelers.size - 1 {
@@ -98,6 +137,9 @@ fn PlainRun.sweep(edit self) {
 
   @note_ends()
   @sweeps += 1
+  @rejections.push(List.filled_by(@travelers.size - 1, pair => 1.0 - @swap_chance(pair)))
+  if is_tuning_due(@sweeps, @settings.warm_up) { @tune() }
+
   since_warm_up = @sweeps - @settings.warm_up
   if since_warm_up == 0 { @start_counting() }
   if since_warm_up > 0 and since_warm_up % @settings.keep_every == 0 {
@@ -167,6 +209,8 @@ fn expect_same(sampler: Sampler<Int>, plain: PlainRun) {
 
   expect report.chains.size == plain.travelers.size
   for chain, row in report.chains {
+    // The two versions round differently as they tune.
+    expect (row.temperature / plain.temperatures[chain] - 1.0).abs() < 1e-9
     expect row.moves.keys() == ["move 0", "move 1", "move 2", "move 3"]
     for name, count in row.moves {
       expect (count.tried, count.accepted) == plain.counts(chain, name)
@@ -177,7 +221,7 @@ fn expect_same(sampler: Sampler<Int>, plain: PlainRun) {
 test "a run matches the plain algorithm, draw for draw" (seed: Int) {
   model = random_model(seed)
   ladder = Ladder.of([1.0, 1.7, 4.0, 9.0, 60.0].first_items(each(1, 2, 3, 5)))
-  (warm_up, keep_every) = each((0, 1), (7, 3), (20, 1))
+  (warm_up, keep_every) = each((0, 1), (7, 3), (20, 1), (21, 2), (99, 4))
   settings = Settings { ladder, warm_up, keep_every }
   var sampler = Sampler<Int>.new(real_model(model), 0, random.new(seed), settings)
   var plain = PlainRun.new(model, seed, settings)
