@@ -39,9 +39,9 @@ internal fn Progress.kept(self) -> Int {
   if @is_warming_up() { 0 } else { (@sweeps - @warm_up) / @keep_every }
 }
 
-// Whether the latest sweep is one that gives a sample.
-spec fn Progress.is_sample_due(self) -> Bool {
-  @sweeps > @warm_up and (@sweeps - @warm_up) % @keep_every == 0
+// Whether this sweep, counting from 1, is one that gives a sample.
+spec fn Progress.gives_sample(self, sweep: Int) -> Bool {
+  sweep > @warm_up and (sweep - @warm_up) % @keep_every == 0
 }
 
 internal type Run<State: Owned, Rng: Generator> {
@@ -108,7 +108,7 @@ internal fn Run.sweep<State: Owned + Copy, Rng: Generator>(edit self, model: Mod
 
   // A sample is kept whenever one is due, whatever was rejected, and it's the coldest chain's
   // state.
-  claim if succeeds and @progress.is_sample_due() {
+  claim if succeeds and @progress.gives_sample(@progress.sweeps) {
     identical(@samples, old @samples + [@points[0].state])
   } else {
     identical(@samples, old @samples)
@@ -120,6 +120,51 @@ internal fn Run.sweep<State: Owned + Copy, Rng: Generator>(edit self, model: Mod
   kept_before = @progress.kept()
   @progress.end_sweep(@points, model.moves.size)
   if @progress.kept() > kept_before { @samples.push(@points[0].state) }
+}
+
+// The run one sweep later, or none if that sweep fails. It's for claims, which can't call `sweep`.
+internal fn Run.next<State: Owned + Copy, Rng: Generator>(
+  self,
+  model: Model<State, Rng>,
+) -> Run<State, Rng>? {
+  var run = copy self
+  run.sweep(model) catch _ { return none }
+  run
+}
+
+// What this run will be when it has made `sweeps` sweeps in all, or none if one of them fails.
+internal spec fn Run.at_sweep<State: Owned + Copy, Rng: Generator>(
+  self,
+  model: Model<State, Rng>,
+  sweeps: Int,
+) -> Run<State, Rng>? {
+  claim if result is some(later) {
+    later.progress.sweeps == max(sweeps, @progress.sweeps)
+      and later.progress.warm_up == @progress.warm_up
+      and later.progress.keep_every == @progress.keep_every
+  }
+
+  if sweeps <= @progress.sweeps { return self }
+  before = try @at_sweep(model, sweeps - 1)
+  before.next(model)
+}
+
+// The samples that this run should hold when it has made `sweeps` sweeps in all: those that it has
+// now, and then the coldest chain's state after each sweep that gives one.
+internal spec fn Run.samples_due<State: Owned + Copy, Rng: Generator>(
+  self,
+  model: Model<State, Rng>,
+  sweeps: Int,
+) -> [State] {
+  claim if @at_sweep(model, sweeps) is some(later) { identical(later.samples, result) }
+
+  if sweeps <= @progress.sweeps { return @samples }
+  earlier = @samples_due(model, sweeps - 1)
+  if @progress.gives_sample(sweeps) and @at_sweep(model, sweeps) is some(later) {
+    earlier + [later.points[0].state]
+  } else {
+    earlier
+  }
 }
 
 // The user's functions all run before anything is changed, so a failure leaves no half-made sweep.

@@ -49,7 +49,27 @@ pub type Sampler<State: Owned + Copy, Rng: Generator = random.Rng> {
     }
   }
 
+  // Even a call that fails only makes whole sweeps. It leaves the samples that were there, and adds
+  // just those that fall due.
+  claim every method except [take_samples] { @is_swept_from(old self) }
+  claim every method except [take_samples] {
+    identical(@samples(), (old @run).samples_due(@model, @sweeps()))
+  }
+
+  // No sample is lost before it's taken, and none is added without being counted.
+  claim every method except [take_samples] {
+    before = (old self).samples()
+    @samples().size - before.size == @kept() - (old self).kept()
+      and @samples().size >= before.size
+      and identical(@samples()[..before.size], before)
+  }
+
 spec fn Sampler.has_weight(self) -> Bool { @model.gives_weight_to_all(@run.points) }
+
+// Whether this is `earlier` after some sweeps that all succeeded, with no other change.
+spec fn Sampler.is_swept_from(self, earlier: Sampler<State, Rng>) -> Bool {
+  identical(@model, earlier.model) and identical(earlier.run.at_sweep(@model, @sweeps()), @run)
+}
 
 // What has happened since warm-up ended, or during warm-up, what has happened so far.
 pub data Report {
@@ -87,17 +107,33 @@ pub fn Sampler.new(
 // left as it was after the sweep before, with its samples.
 pub fn Sampler.advance(edit self, sweeps: Size) fails ModelError {
   claim if succeeds { @sweeps() == (old self).sweeps() + sweeps }
+  claim if fails {
+    @sweeps() < (old self).sweeps() + sweeps and @run.next(@model) is none
+  }
 
-  for _ in 0..sweeps { @run.sweep(@model) }
+  for _ in 0..sweeps {
+    invariant @is_swept_from(old self)
+
+    @run.sweep(@model)
+  }
 }
 
-// Finishes warm-up, and goes on until `total` samples have been kept since the run began.
+// Finishes warm-up, and goes on until `total` samples have been kept since the run began. A failure
+// leaves the sampler as it does in `advance`.
 pub fn Sampler.run_until(edit self, total: Size) fails ModelError {
   claim if succeeds {
     not @is_warming_up() and @kept() == max(total, (old self).kept())
   }
 
-  while @is_warming_up() or @kept() < total { @run.sweep(@model) }
+  claim if fails {
+    (@is_warming_up() or @kept() < total) and @run.next(@model) is none
+  }
+
+  while @is_warming_up() or @kept() < total {
+    invariant @is_swept_from(old self)
+
+    @run.sweep(@model)
+  }
 }
 
 // The samples that haven't been taken, oldest first.
@@ -106,6 +142,8 @@ pub fn Sampler.samples(self) -> [State] { @run.samples }
 // Removes the samples and returns them, so that a long run needn't hold them all.
 pub fn Sampler.take_samples(edit self) -> List<State> {
   claim identical(result, (old self).samples()) and @samples().is_empty()
+  claim identical(@model, old @model) and identical(@run.progress, old @run.progress)
+  claim identical(@run.points, old @run.points) and identical(@run.rng, old @run.rng)
 
   @run.take_samples()
 }

@@ -75,6 +75,16 @@ test "taking samples along the way doesn't change the run" (seed: Int) {
   expect in_parts.samples().is_empty() and in_parts.sweeps() == 90
 }
 
+test "running on keeps the samples that haven't been taken" (seed: Int) {
+  settings = Settings { ladder: Ladder.geometric(3, 50.0), warm_up: 10, keep_every: 2 }
+  var whole = over_two_peaks(settings, seed), in_parts = copy whole
+  whole.advance(90)
+  for (total, held) in [(15, 15), (15, 15), (3, 15), (40, 40)] {
+    in_parts.run_until(total)
+    expect in_parts.samples() == whole.samples()[..held]
+  }
+}
+
 test "a failed sweep changes nothing, and loses no samples" (seed: Int) {
   settings = Settings { ladder: Ladder.geometric(3, 4.0), warm_up: 0 }
   model = walk_over([1.0, 1.0, 1.0, 1.0, F64.nan()])
@@ -86,6 +96,17 @@ test "a failed sweep changes nothing, and loses no samples" (seed: Int) {
 
   // The generator is where it was too, so the same sweep fails again.
   expect failed.advance(1) fails :bad_log_weight(_)
+}
+
+test "a failure in run_until leaves the run as it was after its last whole sweep" (seed: Int) {
+  settings = Settings { ladder: Ladder.geometric(3, 4.0), warm_up: each(0, 10_000) }
+  model = walk_over([1.0, 1.0, 1.0, 1.0, F64.nan()])
+  var failed = Sampler<Int>.new(model, 0, random.new(seed), settings), stopped = copy failed
+  failed.advance(2)
+  expect failed.run_until(10_000) fails :bad_log_weight(_)
+  stopped.advance(failed.sweeps())
+  expect failed.checkpoint() == stopped.checkpoint()
+  expect stopped.advance(1) fails :bad_log_weight(_)
 }
 
 fn stay(state: Int, edit _rng: random.Rng) -> Proposal<Int>? { Proposal { state } }
