@@ -70,6 +70,8 @@ fn weigh_all<State: Owned, Rng: Generator>(
   take states: List<State>,
 ) -> List<Point<State>>? {
   claim if result is some(points) { model.gives_weight_to_all(points) }
+  claim if result is some(points) { identical(points.map(point => point.state), old states) }
+  claim (result is not none) == every state in old states { model.can_enter(state) }
 
   var points = List<Point<State>>()
   for state in take states {

@@ -98,13 +98,27 @@ internal fn Model.weigh(self, take state: State) -> Point<State>? fails ModelErr
   Point { state, log_weight }
 }
 
+internal spec fn Model.can_enter(self, state: State) -> Bool { @log_weight(state).is_finite() }
+
 // Whether the model gives a point's state some weight, and it's the weight that's stored with it.
 internal spec fn Model.gives_weight_to(self, point: Point<State>) -> Bool {
-  @log_weight(point.state) > -F64.infinity() and @log_weight(point.state) == point.log_weight
+  @log_weight(point.state) > -F64.infinity()
+    and identical(@log_weight(point.state), point.log_weight)
 }
 
 internal spec fn Model.gives_weight_to_all(self, points: [Point<State>]) -> Bool {
   every point in points { @gives_weight_to(point) }
+}
+
+internal spec fn Model.agrees_with(self, point: Point<State>) -> Bool {
+  @log_weight(point.state) == point.log_weight
+}
+
+internal spec fn Model.has_moves_like(self, other: Model<State, Rng>) -> Bool {
+  @moves.size == other.moves.size and every position, move in @moves {
+    twin = other.moves[position]
+    move.name == twin.name and move.frequency == twin.frequency and move.undone_by == twin.undone_by
+  }
 }
 
 // Tries one move, on the target whose weights are raised to the power 1 / temperature.

@@ -53,6 +53,7 @@ internal type Run<State: Owned, Rng: Generator> {
   pub readonly samples: List<State> = [],
 }
   claim @points.size == @progress.ladder.temperatures.size
+  claim @samples.size <= @progress.kept()
 
   // Tuning is over before any sample is kept.
   claim if @progress.sweeps <= @progress.warm_up { @samples.is_empty() }

@@ -33,9 +33,11 @@ pub type CheckpointError = checkpoints.CheckpointError
 
 // A run in progress. A copy of it goes on to do exactly what the original does.
 pub type Sampler<State: Owned + Copy, Rng: Generator = random.Rng> {
-  model: Model<State, Rng>,
-  run: Run<State, Rng>,
+  internal readonly model: Model<State, Rng>,
+  internal readonly run: Run<State, Rng>,
 }
+  claim every counts in @run.progress.tally.moves { counts.size == @model.moves.size }
+
   // No chain is ever in a state of zero weight. This isn't a claim about every value of the type,
   // since it calls the user's log weight, which their program would then have to prove safe.
   claim every method {
@@ -64,7 +66,7 @@ pub type Sampler<State: Owned + Copy, Rng: Generator = random.Rng> {
       and identical(@samples()[..before.size], before)
   }
 
-spec fn Sampler.has_weight(self) -> Bool { @model.gives_weight_to_all(@run.points) }
+internal spec fn Sampler.has_weight(self) -> Bool { @model.gives_weight_to_all(@run.points) }
 
 // Whether this is `earlier` after some sweeps that all succeeded, with no other change.
 spec fn Sampler.is_swept_from(self, earlier: Sampler<State, Rng>) -> Bool {
