@@ -26,6 +26,54 @@ pub proof fn resuming_restores_everything(sampler: Sampler<State, Counter>) {
   }
 }
 
+// Stopping at any sweep, and going on from a checkpoint, gives the run that never stopped. If that
+// run meets a sweep that fails, the resumed one ends in the same place.
+pub fn resuming_gives_the_same_run(
+  start: Sampler<State, Counter>,
+  before: Size,
+  after: Size,
+) -> ProofOnly<Bool> {
+  proved require start.has_weight()
+  claim if succeeds { result } else { fails TooDeep }
+
+  var straight = copy start, stopped = copy start
+  straight.advance(before + after) catch _ {}
+  stopped.advance(before) catch _ {}
+  proof resuming_restores_everything(stopped)
+  var resumed = Sampler<State, Counter>.resume(start.model, stopped.checkpoint())
+  resumed.advance(after) catch _ {}
+
+  // Both have followed the one sequence of sweeps from `start`, and neither can be ahead.
+  proof sweeps_carry_on(start, stopped, resumed.sweeps())
+  proof failure_is_final(stopped, resumed.sweeps())
+  proof sweeps_carry_on(start, straight, resumed.sweeps())
+  proof failure_is_final(straight, resumed.sweeps())
+  proof sweeps_carry_on(start, resumed, straight.sweeps())
+  proof failure_is_final(resumed, straight.sweeps())
+  proof_only(identical(resumed, straight))
+}
+
+proof fn failure_is_final(sampler: Sampler<State, Counter>, sweeps: Int) {
+  claim if sampler.run.next(sampler.model) is none and sweeps > sampler.sweeps() {
+    sampler.run.at_sweep(sampler.model, sweeps) is none
+  }
+
+  if sweeps > sampler.sweeps() { failure_is_final(sampler, sweeps - 1) }
+}
+
+proof fn sweeps_carry_on(
+  start: Sampler<State, Counter>,
+  midway: Sampler<State, Counter>,
+  sweeps: Int,
+) {
+  require midway.is_swept_from(start)
+  claim if sweeps >= midway.sweeps() {
+    identical(midway.run.at_sweep(start.model, sweeps), start.run.at_sweep(start.model, sweeps))
+  }
+
+  if sweeps > midway.sweeps() { sweeps_carry_on(start, midway, sweeps - 1) }
+}
+
 // Any model that accepts a checkpoint has the same moves, and the same weight for each chain's
 // state.
 pub proof fn another_model_is_refused(

@@ -69,7 +69,7 @@ pub type Sampler<State: Owned + Copy, Rng: Generator = random.Rng> {
 internal spec fn Sampler.has_weight(self) -> Bool { @model.gives_weight_to_all(@run.points) }
 
 // Whether this is `earlier` after some sweeps that all succeeded, with no other change.
-spec fn Sampler.is_swept_from(self, earlier: Sampler<State, Rng>) -> Bool {
+internal spec fn Sampler.is_swept_from(self, earlier: Sampler<State, Rng>) -> Bool {
   identical(@model, earlier.model) and identical(earlier.run.at_sweep(@model, @sweeps()), @run)
 }
 

@@ -76,7 +76,7 @@ fn main() {
   Console.print("One chain: {percent(dark_to_light_share(alone.samples()))} go from dark to light")
 
   var tempered = start(Ladder.geometric(6, 20.0))
-  tempered.run_until(sample_count / 2)
+  tempered.advance(250_000)
 
   // These bytes could wait in a file for another day.
   saved = tempered.checkpoint()
