@@ -107,6 +107,10 @@ internal fn Run.sweep<State: Owned + Copy, Rng: Generator>(edit self, model: Mod
     identical(@progress.ladder, old @progress.ladder)
   }
 
+  // A chain stays where it was unless its move or a swap is counted as accepted. The last sweep of
+  // warm-up is left out, since it clears the counts.
+  claim if @progress.sweeps != @progress.warm_up { @only_moved_if_accepted(old self) }
+
   // A sample is kept whenever one is due, whatever was rejected, and it's the coldest chain's
   // state.
   claim if succeeds and @progress.gives_sample(@progress.sweeps) {
@@ -121,6 +125,13 @@ internal fn Run.sweep<State: Owned + Copy, Rng: Generator>(edit self, model: Mod
   kept_before = @progress.kept()
   @progress.end_sweep(@points, model.moves.size)
   if @progress.kept() > kept_before { @samples.push(@points[0].state) }
+}
+
+spec fn Run.only_moved_if_accepted(self, before: Run<State, Rng>) -> Bool {
+  @points.size == before.points.size and every chain in 0..@points.size {
+    accepted = @progress.tally.accepted_by(chain) - before.progress.tally.accepted_by(chain)
+    accepted > 0 or (accepted == 0 and identical(@points[chain], before.points[chain]))
+  }
 }
 
 // The run one sweep later, or none if that sweep fails. It's for claims, which can't call `sweep`.
@@ -171,6 +182,8 @@ internal spec fn Run.samples_due<State: Owned + Copy, Rng: Generator>(
 // The user's functions all run before anything is changed, so a failure leaves no half-made sweep.
 fn Run.move_chains(edit self, model: Model<State, Rng>) fails ModelError {
   claim if model.gives_weight_to_all(old @points) { model.gives_weight_to_all(@points) }
+  claim @only_moved_if_accepted(old self)
+  claim if fails { identical(self, old self) }
 
   var rng = copy @rng, steps = List<Step<State>>()
   steps.reserve(@points.size)
@@ -194,7 +207,17 @@ fn Run.apply(edit self, take steps: List<Step<State>>) {
     identical(@points[chain], step.accepted else old @points[chain])
   }
 
+  claim every chain, step in old steps {
+    accepted = @progress.tally.accepted_by(chain) - (old @progress.tally).accepted_by(chain)
+    accepted == if step.accepted is none { 0 } else { 1 }
+  }
+
   for chain, step in take steps {
+    invariant every other, its_step in old steps {
+      accepted = @progress.tally.accepted_by(other) - (old @progress.tally).accepted_by(other)
+      accepted == if other >= chain or its_step.accepted is none { 0 } else { 1 }
+    }
+
     @progress.tally.record_move(chain, step.move, step.accepted is not none)
     if take step.accepted is some(point) { @points[chain] = point }
   }
@@ -205,8 +228,11 @@ fn Run.apply(edit self, take steps: List<Step<State>>) {
 fn Run.swap_neighbors(edit self) {
   // A swap neither loses a state nor makes one up.
   claim is_permutation(@points, old @points)
+  claim @only_moved_if_accepted(old self)
 
   for colder in @progress.sweeps % 2..@points.size - 1 by 2 {
+    invariant @only_moved_if_accepted(old self)
+
     is_accepted = happens(swap_chance(@progress.ladder, @points, colder), edit @rng)
     @progress.tally.record_swap(colder, is_accepted)
     if is_accepted { @points.swap(colder, colder + 1) }
@@ -215,6 +241,8 @@ fn Run.swap_neighbors(edit self) {
 
 // Counts a sweep that left the chains at these points, and during warm-up, learns from it.
 fn Progress.end_sweep<State: Owned>(edit self, points: [Point<State>], moves: Size) {
+  claim if @sweeps != @warm_up { identical(@tally, old @tally) }
+
   @sweeps += 1
   if @sweeps > @warm_up { return }
 

@@ -43,12 +43,30 @@ internal fn Tally.new(chains: Size, moves: Size) -> Tally {
   }
 }
 
+// How many of a chain's moves, and of its swaps with either neighbor, have been accepted.
+internal spec fn Tally.accepted_by(self, chain: Int) -> Int {
+  if chain < 0 or chain >= @moves.size { return 0 }
+  with_colder = if chain > 0 { @swaps[chain - 1].accepted } else { 0 }
+  with_hotter = if chain < @swaps.size { @swaps[chain].accepted } else { 0 }
+  @moves[chain].sum(count => count.accepted) + with_colder + with_hotter
+}
+
 internal fn Tally.record_move(edit self, chain: Size, move: Size, is_accepted: Bool) {
+  claim every other in 0..@moves.size {
+    added = if is_accepted and other == chain { 1 } else { 0 }
+    @accepted_by(other) == (old self).accepted_by(other) + added
+  }
+
   @moves[chain][move].record(is_accepted)
 }
 
 // Records a swap that was tried between this chain and the next hotter one.
 internal fn Tally.record_swap(edit self, colder: Size, is_accepted: Bool) {
+  claim every chain in 0..@moves.size {
+    added = if is_accepted and colder <= chain <= colder + 1 { 1 } else { 0 }
+    @accepted_by(chain) == (old self).accepted_by(chain) + added
+  }
+
   @swaps[colder].record(is_accepted)
   if not is_accepted { return }
 
