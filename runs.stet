@@ -44,6 +44,18 @@ spec fn Progress.gives_sample(self, sweep: Int) -> Bool {
   sweep > @warm_up and (sweep - @warm_up) % @keep_every == 0
 }
 
+// New temperatures have a quarter of warm-up to settle, and inherit no rates from the old ones.
+spec fn Progress.can_have_just_tuned(self) -> Bool {
+  @warm_up - @sweeps >= @warm_up / 4 and @round.is_empty()
+}
+
+internal spec fn Progress.is_start_of(self, settings: Settings) -> Bool {
+  @sweeps == 0
+    and identical(@ladder, settings.ladder)
+    and @warm_up == settings.warm_up
+    and @keep_every == settings.keep_every
+}
+
 internal type Run<State: Owned, Rng: Generator> {
   pub readonly progress: Progress,
   // Where each chain is, coldest first.
@@ -64,9 +76,7 @@ internal fn Run.new<State: Owned + Copy, Rng: Generator>(
   take rng: Rng,
   settings: Settings,
 ) -> Run<State, Rng> {
-  claim result.progress.sweeps == 0 and identical(result.progress.ladder, settings.ladder)
-  claim result.progress.warm_up == settings.warm_up
-  claim result.progress.keep_every == settings.keep_every
+  claim result.progress.is_start_of(settings)
 
   chains = settings.ladder.temperatures.size
   progress = Progress {
@@ -106,6 +116,8 @@ internal fn Run.sweep<State: Owned + Copy, Rng: Generator>(edit self, model: Mod
   claim if old @progress.sweeps >= @progress.warm_up {
     identical(@progress.ladder, old @progress.ladder)
   }
+
+  claim if not identical(@progress.ladder, old @progress.ladder) { @progress.can_have_just_tuned() }
 
   // A chain stays where it was unless its move or a swap is counted as accepted. The last sweep of
   // warm-up is left out, since it clears the counts.
@@ -242,6 +254,8 @@ fn Run.swap_neighbors(edit self) {
 // Counts a sweep that left the chains at these points, and during warm-up, learns from it.
 fn Progress.end_sweep<State: Owned>(edit self, points: [Point<State>], moves: Size) {
   claim if @sweeps != @warm_up { identical(@tally, old @tally) }
+  claim @ladder.temperatures.last() == (old @ladder).temperatures.last()
+  claim if not identical(@ladder, old @ladder) { @can_have_just_tuned() }
 
   @sweeps += 1
   if @sweeps > @warm_up { return }

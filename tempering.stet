@@ -51,6 +51,12 @@ pub type Sampler<State: Owned + Copy, Rng: Generator = random.Rng> {
     }
   }
 
+  // Tuning keeps the number of chains, and the hottest temperature.
+  claim every method {
+    before = (old self).ladder().temperatures
+    @ladder().temperatures.size == before.size and @ladder().temperatures.last() == before.last()
+  }
+
   // Even a call that fails only makes whole sweeps. It leaves the samples that were there, and adds
   // just those that fall due.
   claim every method except [take_samples] { @is_swept_from(old self) }
@@ -99,7 +105,19 @@ pub fn Sampler.new(
   take rng: Rng,
   settings: Settings,
 ) -> Sampler<State, Rng> fails ZeroWeightStart | ModelError {
+  claim succeeds == (old model).can_enter(old start)
   claim if succeeds { result.has_weight() }
+  claim if succeeds {
+    result.run.progress.is_start_of(settings) and result.samples().is_empty()
+  }
+
+  claim if succeeds {
+    identical(result.model, old model) and identical(result.run.rng, old rng)
+  }
+
+  claim if succeeds {
+    every chain in result.run.points { identical(chain.state, old start) }
+  }
 
   point = model.weigh(start) else fail ZeroWeightStart {}
   Sampler { run: Run<State, Rng>.new(model, point, rng, settings), model }

@@ -15,6 +15,10 @@ pub Round is Bytes
 
 internal fn Round.new(pairs: Size) -> Round { Round { rejections: List.filled(pairs, 0.0) } }
 
+internal spec fn Round.is_empty(self) -> Bool {
+  @sweeps == 0 and every sum in @rejections { sum == 0.0 }
+}
+
 internal fn Round.record_sweep(edit self, swap_chance: fn(Size) -> F64) {
   @sweeps += 1
   for colder in 0..@rejections.size { @rejections[colder] += 1.0 - swap_chance(colder) }
@@ -26,6 +30,8 @@ internal fn Round.rejection_rates(self) -> List<F64> { @rejections.map(sum => su
 // quickly and later ones measure well. The last quarter of warm-up is left for the chains to settle
 // at their final temperatures.
 internal fn ends_round(sweeps: Size, warm_up: Size) -> Bool {
+  claim if result { warm_up - sweeps >= warm_up / 4 and warm_up > 20 }
+
   var end = warm_up - warm_up / 4
   while end > sweeps { end /= 2 }
   end == sweeps and sweeps >= shortest_round
