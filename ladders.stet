@@ -20,6 +20,7 @@ BadLadder is Shown {
 
 pub fn Ladder.of(take temperatures: List<F64>) -> Ladder fails BadLadder {
   claim if succeeds { identical(result.temperatures, old temperatures) }
+  claim if rises_from_one(old temperatures) { succeeds }
 
   is_valid = temperatures.first() == 1.0
     and temperatures.all(temperature => temperature.is_finite())
@@ -27,6 +28,12 @@ pub fn Ladder.of(take temperatures: List<F64>) -> Ladder fails BadLadder {
 
   if not is_valid { fail BadLadder {} }
   Ladder { temperatures }
+}
+
+spec fn rises_from_one(temperatures: [F64]) -> Bool {
+  temperatures.size >= 1 and temperatures[0] == 1.0 and every i in 1..temperatures.size {
+    temperatures[i - 1] < temperatures[i] and temperatures[i].is_finite()
+  }
 }
 
 // Returns temperatures from 1 to `hottest`, each the same multiple of the one before. With one

@@ -88,6 +88,7 @@ fn Move.undoes(self, other: Move<State, Rng>) -> Bool { @name == (other.undone_b
 // Returns none for a state of zero weight.
 internal fn Model.weigh(self, take state: State) -> Point<State>? fails ModelError {
   claim fails == (@log_weight(old state).is_nan() or @log_weight(old state) == F64.infinity())
+  claim if fails :bad_log_weight(value) { identical(value, @log_weight(old state)) }
   claim if succeeds {
     (result is none) == (@log_weight(old state) == -F64.infinity())
   }

@@ -30,6 +30,17 @@ test "a move downhill is accepted with the ratio of the weights" {
   expect step_from_zero([1.0, 0.49], to_one, halfway) is none
 }
 
+test "even a chance of one in a trillion is taken at its value" {
+  // Every draw is 2^-40, or 9.09e-13.
+  rare = Constant { bits: 1 << 24 }
+  expect step_from_zero([1.0, 9.2e-13], to_one, rare) == 1
+  expect step_from_zero([1.0, 9.0e-13], to_one, rare) is none
+}
+
+test "odds that are left out are even" {
+  expect to_one == Proposal { state: 1, log_forward: 0.0, log_backward: 0.0 }
+}
+
 test "a temperature of 2 takes the square root of the weights" {
   expect step_from_zero([1.0, 0.26], to_one, halfway, 2.0) == 1
   expect step_from_zero([1.0, 0.24], to_one, halfway, 2.0) is none
@@ -70,6 +81,19 @@ test "impossible odds are a failure that names the move" {
   expect step_from_zero([1.0, 1.0], proposal, halfway) fails :bad_odds("offer")
 }
 
+test "a failure says which of several moves was at fault" {
+  broken = Proposal { state: 1, log_forward: F64.nan() }
+  model = Model<Int, Constant>.new(listed(_, [1.0, 1.0]), [
+    Move { name: "first", propose: offer(_, _, to_one) },
+    Move { name: "broken", propose: offer(_, _, broken) },
+    Move { name: "last", propose: offer(_, _, to_one) },
+  ])
+
+  start = model.weigh(0) else panic("state 0 has some weight")
+  var rng = halfway
+  expect model.step(start, 1.0, edit rng) fails :bad_odds("broken")
+}
+
 // Goes up four times as often as it goes down.
 fn lopsided(state: Int, edit rng: random.Rng) -> Proposal<Int>? {
   if rng.chance(0.8) {
@@ -83,6 +107,9 @@ test "a model needs moves, each with its own name" {
   move = Move<Int> { name: "walk", propose: lopsided }
   expect Model<Int>.new(listed(_, [1.0]), []) fails :no_moves
   expect Model<Int>.new(listed(_, [1.0]), [move, move]) fails :repeated_name("walk")
+
+  other = Move { ..move, name: "stroll" }
+  expect Model<Int>.new(listed(_, [1.0]), [move, other, move]) fails :repeated_name("walk")
 }
 
 test "moves are picked by their frequencies" {

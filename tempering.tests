@@ -61,6 +61,12 @@ test "samples begin after warm-up, and are the coldest chain's states" (seed: In
   }
 }
 
+test "by default, every sweep after the first 2,000 gives a sample" {
+  var sampler = over_two_peaks(Settings { ladder: Ladder.of([1.0]) })
+  sampler.run_until(5)
+  expect sampler.sweeps() == 2005
+}
+
 test "taking samples along the way doesn't change the run" (seed: Int) {
   settings = Settings { ladder: Ladder.geometric(3, 50.0), warm_up: 10, keep_every: 2 }
   var whole = over_two_peaks(settings, seed), in_parts = copy whole, taken = List<Int>()

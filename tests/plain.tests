@@ -218,11 +218,8 @@ fn expect_same(sampler: Sampler<Int>, plain: PlainRun) {
   }
 }
 
-test "a run matches the plain algorithm, draw for draw" (seed: Int) {
+fn compare_runs(seed: Int, settings: Settings) {
   model = random_model(seed)
-  ladder = Ladder.of([1.0, 1.7, 4.0, 9.0, 60.0].first_items(each(1, 2, 3, 5)))
-  (warm_up, keep_every) = each((0, 1), (7, 3), (20, 1), (21, 2), (99, 4))
-  settings = Settings { ladder, warm_up, keep_every }
   var sampler = Sampler<Int>.new(real_model(model), 0, random.new(seed), settings)
   var plain = PlainRun.new(model, seed, settings)
   for sweeps in [5, 45, 100] {
@@ -230,4 +227,14 @@ test "a run matches the plain algorithm, draw for draw" (seed: Int) {
     for _ in 0..sweeps { plain.sweep() }
     expect_same(sampler, plain)
   }
+}
+
+test "a run matches the plain algorithm, draw for draw" (seed: Int) {
+  ladder = Ladder.of([1.0, 1.7, 4.0, 9.0, 60.0].first_items(each(1, 2, 3, 5)))
+  (warm_up, keep_every) = each((0, 1), (7, 3), (20, 1), (21, 2), (99, 4))
+  compare_runs(seed, Settings { ladder, warm_up, keep_every })
+}
+
+test "a run with many chains matches it too" {
+  compare_runs(each(1..=3), Settings { ladder: Ladder.geometric(40, 60.0), warm_up: 44 })
 }
