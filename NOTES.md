@@ -16,6 +16,7 @@
 6. Resuming from a checkpoint gives exactly the run that I'd have had without stopping.
 7. The counts say what happened, and a round trip is only counted when a state has gone from the
    hottest chain to the coldest and back.
+8. No sample is lost before I take it, and a call that fails leaves the run at its last whole sweep.
 
 ## Other rules that a user would notice
 - Every chain starts in the one state that the user gives. A start of zero weight is refused.
