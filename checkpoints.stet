@@ -28,10 +28,29 @@ data Header is Bytes { moves: List<SavedMove>, progress: Progress, log_weights: 
 // as a valid one, and quietly give a different run.
 const checksum_size = 4
 
+// Naming this stops the user's build if their type skips a field at any depth. That field would
+// come back as its default, and quietly give a different run. A failure at run time would come too
+// late, when there's already a run to lose.
+const must_be_saved_whole<T: Bytes<Anywhere>>: Bool =
+  refuse_if(bytes.layout<T, Anywhere>.may_lose_a_part())
+
+fn refuse_if(loses_a_part: Bool) -> Bool {
+  if loses_a_part {
+    fail Refused {
+      message: "a checkpoint can't hold a state or generator that skips a field, since it wouldn't"
+        + " resume the same run. Save the field, or work it out again in a StandIn.",
+    }
+  }
+
+  true
+}
+
 internal fn encode<State: Owned + Copy + Bytes<Anywhere>, Rng: Generator + Bytes<Anywhere>>(
   model: Model<State, Rng>,
   run: Run<State, Rng>,
 ) -> List<u8> fails TooDeep {
+  _ = must_be_saved_whole<State> and must_be_saved_whole<Rng>
+
   log_weights = run.points.map(point => point.log_weight)
   var saved =
     bytes.encode(Header { moves: saved_moves(model), progress: run.progress, log_weights })
@@ -46,6 +65,8 @@ internal fn decode<State: Owned + Bytes<Anywhere>, Rng: Generator + Bytes<Anywhe
   model: Model<State, Rng>,
   saved: [u8],
 ) -> Run<State, Rng> fails CheckpointError {
+  _ = must_be_saved_whole<State> and must_be_saved_whole<Rng>
+
   end = saved.size - checksum_size
   if end < 0 or saved.le32(end) != crc.crc32(0, saved[..end]) { fail :unreadable }
 
