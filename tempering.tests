@@ -196,3 +196,21 @@ test "the temperatures move during warm-up, and never after it" (seed: Int) {
     expect sampler.ladder() == tuned
   }
 }
+
+// A schedule may have a move for each job, or a lattice for each site. Searching all of the moves,
+// for each move's reverse or at each step, takes this test far past its time limit.
+test "a model with very many moves is quick to build, run, report on and resume" {
+  count = 200_000
+  are_paired = each(false, true)
+  moves = List.filled_by(count, i => {
+    undone_by: Text? = if are_paired { "move {count - 1 - i}" } else { none }
+    Move<Int> { name: "move {i}", propose: step_aside, undone_by }
+  })
+
+  model = Model<Int>.new(listed(_, two_peaks), moves)
+  settings = Settings { ladder: Ladder.geometric(2, 50.0) }
+  var sampler = Sampler<Int>.new(model, 0, random.new(1), settings)
+  sampler.run_until(count)
+  report = Sampler<Int>.resume(model, sampler.checkpoint()).report()
+  expect report.chains[0].moves.values().sum(tries => tries.tried) == count
+}
