@@ -44,12 +44,17 @@ ModelError is Shown {
 pub type Model<State: Owned, Rng: Generator = random.Rng> {
   log_weight: fn(State) -> F64,
   pub readonly moves: List<Move<State, Rng>>,
-  total_frequency: Int,
+  // For each move, the sum of its frequency and those of the moves before it.
+  running_totals: List<Int>,
   // For each move, the log of how much more often its reverse is picked than it is.
   log_picking_odds: List<F64>,
 }
   claim @log_picking_odds.size == @moves.size
-  claim @moves.size >= 1 and @total_frequency == @moves.sum(move => Int(move.frequency))
+  claim @moves.size >= 1 and @running_totals.size == @moves.size
+  claim every position, move in @moves {
+    @running_totals[position]
+      == move.frequency + if position == 0 { 0 } else { @running_totals[position - 1] }
+  }
 
 // A state whose weight isn't zero, with its log weight, so that each state is weighed only once.
 internal type Point<State: Owned> { pub readonly state: State, pub readonly log_weight: F64 }
@@ -66,24 +71,28 @@ pub fn Model.new(
   take moves: List<Move<State, Rng>>,
 ) -> Model<State, Rng> fails ModelError {
   if moves.is_empty() { fail :no_moves }
-  var names = Set<Text>()
-  for move in moves {
-    if names.has(move.name) { fail :repeated_name(move.name) }
-    names.add(move.name)
+  var positions = Map<Text, Int>()
+  for position, move in moves {
+    if positions.has(move.name) { fail :repeated_name(move.name) }
+    positions[move.name] = position
   }
 
   log_picking_odds = moves.map(move => {
-    reverse_move = moves.first_where(other => other.undoes(move) and move.undoes(other))
-      else fail ModelError.unpaired(move.name)
-
+    position = positions.get(move.reverse_name()) else fail ModelError.unpaired(move.name)
+    reverse_move = moves[position]
+    if reverse_move.reverse_name() != move.name { fail ModelError.unpaired(move.name) }
     (F64(reverse_move.frequency) / F64(move.frequency)).ln()
   })
 
-  total_frequency = moves.sum(move => Int(move.frequency))
-  Model { log_weight, moves, total_frequency, log_picking_odds }
+  var running_totals = List<Int>()
+  for move in moves {
+    running_totals.push((running_totals.last() else 0) + move.frequency)
+  }
+
+  Model { log_weight, moves, running_totals, log_picking_odds }
 }
 
-fn Move.undoes(self, other: Move<State, Rng>) -> Bool { @name == (other.undone_by else other.name) }
+fn Move.reverse_name(self) -> Str { @undone_by else @name }
 
 // Returns none for a state of zero weight.
 internal fn Model.weigh(self, take state: State) -> Point<State>? fails ModelError {
@@ -144,13 +153,8 @@ internal fn Model.step(self, current: Point<State>, temperature: F64, edit rng: 
 }
 
 fn Model.pick_move(self, edit rng: Rng) -> Size {
-  var ticket = below(@total_frequency, edit rng)
-  for position, move in @moves {
-    if ticket < move.frequency { return position }
-    ticket -= move.frequency
-  }
-
-  panic("the frequencies add up to more than any ticket")
+  ticket = below(@running_totals[@moves.size - 1], edit rng)
+  @running_totals.partition_point(total => total <= ticket)
 }
 
 // Returns none for odds that can't be right. A proposal that was just made can't have had no

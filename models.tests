@@ -123,6 +123,32 @@ test "moves are picked by their frequencies" {
   expect follows(List.filled_by(20_000, _ => model.pick_move(edit rng)), [1.0, 6.0, 3.0], 0.01)
 }
 
+test "each move is picked by as many draws as its frequency" (
+  first: Frequency,
+  rest: List<Frequency>,
+) {
+  frequencies = [first] + rest
+  moves = List.filled_by(frequencies.size, i => {
+    Move<Int, Constant> { name: "{i}", propose: offer(_, _, to_one), frequency: frequencies[i] }
+  })
+
+  model = Model<Int, Constant>.new(listed(_, [1.0]), moves)
+  total = frequencies.sum(frequency => Int(frequency))
+  var start = 0
+  for position, frequency in frequencies {
+    // The lowest and the highest bits in this move's share of them.
+    for bits in [bits_from(start, total), bits_from(start + frequency, total) - 1] {
+      var rng = Constant { bits: u64(bits) }
+      expect model.pick_move(edit rng) == position
+    }
+
+    start += frequency
+  }
+}
+
+// The lowest 64 bits that are at least part / total of the way through their range.
+fn bits_from(part: Int, total: Int) -> i128 { ((i128(part) << 64) + total - 1) / total }
+
 // Returns the states that one chain passes through, starting from 0.
 fn walk(model: Model<Int>, temperature: F64) -> List<Int> {
   var rng = random.new(1), states = List<Int>()
