@@ -172,6 +172,27 @@ test "a state that's too deep to read back fails when it's saved, and not later"
   }
 }
 
+data Node is Bytes { children: List<Node> }
+
+fn any_tree(_tree: Node) -> F64 { 0.0 }
+
+fn leave_alone(_tree: Node, edit _rng: random.Rng) -> Proposal<Node>? { none }
+
+test "a tree of records can be saved if it's at most 128 deep" {
+  depth = each(128, 129)
+  var tree = Node { children: [] }
+  for _ in 1..depth { tree = Node { children: [tree] } }
+  model = Model<Node>.new(any_tree, [Move { name: "leave alone", propose: leave_alone }])
+  settings = Settings { ladder: Ladder.geometric(2, 4.0), warm_up: 0 }
+  var sampler = Sampler<Node>.new(model, tree, random.new(1), settings)
+  sampler.run_until(1)
+  if depth == 128 {
+    expect Sampler<Node>.resume(model, sampler.checkpoint()).samples() == [tree]
+  } else {
+    expect sampler.checkpoint() fails TooDeep {}
+  }
+}
+
 fn near_zero(state: Int) -> F64 { -F64(state.abs()) }
 
 fn hop(state: Int, edit rng: random.Rng) -> Proposal<Int>? {
