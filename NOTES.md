@@ -6,6 +6,19 @@
   with no finite total weight, and only the user knows where that happens.
 - **Do the counts include warm-up?** Here they don't, once it's over. They start again from zero, so
   that they describe the temperatures that the samples came from.
+- **Should an even `keep_every` be guarded against moves that are never rejected?** Here it isn't,
+  and that can break rule 1. With equal weights, trades of two items and `keep_every: 10`, only 12 of
+  the 24 orders of four items are ever sampled, and the report looks healthy. Sometimes skipping a
+  move would cure it, but would change every seeded and saved run.
+- **Should bad odds on a state of zero weight just be a rejection?** Here they're a failure, to show
+  up a faulty move. But a step that's scaled by a positive state has NaN for its way back if it ever
+  crosses zero, which may end a run after hours.
+- **Must deeper trees be saved?** Here a checkpoint stops at the byte format's 128 records, and a hot
+  chain may pass that when no sample does. Going deeper needs a flat state, or another format.
+- **Should tuning give the user's ladder back when it has learned too little?** Here it doesn't, and
+  a warm-up that ends before the chains settle can halve the round trips.
+- **Must a generator that's large be cheap to use?** Here each sweep copies it, so that a failure can
+  put it back (rule 8). A list of 2 million numbers is thousands of times slower unless it's `Frozen`.
 
 ## Rules that must always hold
 1. In the long run, each state turns up in my samples in proportion to its weight.
