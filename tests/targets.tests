@@ -87,23 +87,3 @@ test "the largest log weights and temperatures don't upset a run" {
   sampler.run_until(100)
   expect sampler.samples() == List.filled(100, true)
 }
-
-fn any_order(_order: List<Int>) -> F64 { 0.0 }
-
-fn trade_two(order: List<Int>, edit rng: random.Rng) -> Proposal<List<Int>>? {
-  var next = copy order
-  first = rng.below(next.size)
-  next.swap(first, (first + rng.between(1, next.size - 1)) % next.size)
-  Proposal { state: next }
-}
-
-// No trade is rejected, so every chain goes back and forth between even and odd permutations.
-test "with an odd keep_every, moves that are never rejected still give every order its share" {
-  model = Model<List<Int>>.new(any_order, [Move { name: "trade", propose: trade_two }])
-  settings = Settings { ladder: Ladder.geometric(each(2, 3), 8.0), keep_every: each(1, 3, 9) }
-  var sampler = Sampler<List<Int>>.new(model, [1, 2, 3, 4], random.new(1), settings)
-  sampler.run_until(24_000)
-  var counts = Map<List<Int>, Int>()
-  for order in sampler.samples() { counts.increment(order) }
-  expect counts.size == 24 and counts.values().all(count => 850 < count < 1150)
-}

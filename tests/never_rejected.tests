@@ -1,0 +1,86 @@
+// Moves that are never rejected. They can take a chain back and forth between two halves of the
+// states, in step with the sweeps.
+import codec
+import crc
+import random
+import tempering { Interval, Ladder, Model, Move, Proposal, Sampler, Settings }
+
+fn with_chains(chains: Int, keep_every: Interval) -> Settings {
+  Settings { ladder: Ladder.geometric(chains, if chains == 1 { 1.0 } else { 8.0 }), keep_every }
+}
+
+type Order = List<Int>
+
+fn any_order(_order: Order) -> F64 { 0.0 }
+
+// Each trade turns an even permutation into an odd one, or the other way around.
+fn trade_two(order: Order, edit rng: random.Rng) -> Proposal<Order>? {
+  var next = copy order
+  first = rng.below(next.size)
+  next.swap(first, (first + rng.between(1, next.size - 1)) % next.size)
+  Proposal { state: next }
+}
+
+fn orders() -> Model<Order> {
+  Model<Order>.new(any_order, [Move { name: "trade", propose: trade_two }])
+}
+
+fn order_sampler(chains: Int, keep_every: Interval) -> Sampler<Order> {
+  Sampler<Order>.new(orders(), [1, 2, 3, 4], random.new(1), with_chains(chains, keep_every))
+}
+
+// How many times each order that turns up does so.
+fn counts_of(samples: [Order]) -> List<Int> {
+  var counts = Map<Order, Int>()
+  for order in samples { counts.increment(order) }
+  counts.values()
+}
+
+fn checksum(samples: [Order]) -> u32 { crc.crc32(0, samples.flat_map(order => order.map(u8))) }
+
+test "with an odd keep_every, moves that are never rejected still give every order its share" {
+  var sampler = order_sampler(each(2, 3), each(1, 3, 9))
+  sampler.run_until(24_000)
+  counts = counts_of(sampler.samples())
+  expect counts.size == 24 and counts.all(count => 850 < count < 1150)
+}
+
+test "with an odd keep_every, a seed gives the run that it gave in the first version" {
+  (chains, keep_every, samples_checksum, round_trips) = each(
+    (1, 1, 3481951607, 0),
+    (1, 3, 4256592142, 0),
+    (2, 1, 2919193932, 11_999),
+    (2, 3, 2723492325, 35_999),
+    (3, 1, 36279443, 11_998),
+    (3, 3, 2832296060, 35_998),
+  )
+
+  var sampler = order_sampler(chains, keep_every)
+  sampler.run_until(24_000)
+  report = sampler.report()
+  expect checksum(sampler.samples()) == samples_checksum and report.round_trips == round_trips
+  expect report.chains.all(chain => chain.moves["trade"].tried == 24_000 * keep_every)
+}
+
+// The first version saved `order_sampler(3, 10)` as this, before its first sweep.
+const first_version_base64 = [
+  "gzQHToVotKED3zCyMxlrRXRyYWRlAeCGQQure5l9MK3Ju2nqCgCENAdBL0OQ7PtjoQKAKrLqAAChAoAq",
+  "suoAAKECgCqy6gAAY8BcucBcucDoXgCiAoAqsuoAAAAAgv5eq3vxAgAAAAAAAAAAAAAAAAAAAAAAgTL2",
+  "8QMAAAAAAADwP807f2aeoAZAAAAAAAAAIEAZ0AfxAwAAAAAAAAAAAAAAAAAAAAAAAAAAAAAAAGQfwVwC",
+  "iewtCpEfZ+yOZaGN674fXlUy++6ik/gfC8lC7pCGwXFjRAECAwREAQIDBEQBAgMEYFeUtqQ=",
+]
+
+test "a run from the first version keeps to its half of the orders, however often it's saved" {
+  saved = codec.from_base64(first_version_base64.join("")) else panic("it's base64")
+  var sampler = Sampler<Order>.resume(orders(), saved)
+  for sweeps in [0, 1, 1999, 5] {
+    sampler.advance(sweeps)
+    sampler = Sampler<Order>.resume(orders(), sampler.checkpoint())
+  }
+
+  sampler.run_until(2400)
+  report = sampler.report()
+  expect checksum(sampler.samples()) == 2630372081 and counts_of(sampler.samples()).size == 12
+  expect report.round_trips == 11_998
+  expect report.chains.all(chain => chain.moves["trade"].tried == 24_000)
+}
