@@ -84,3 +84,26 @@ test "a run from the first version keeps to its half of the orders, however ofte
   expect report.round_trips == 11_998
   expect report.chains.all(chain => chain.moves["trade"].tried == 24_000)
 }
+
+test "with an even keep_every, every order gets its share too" {
+  set_time_limit(120s)
+  var sampler = order_sampler(each(1, 2, 3), each(2, 10, 100))
+  sampler.run_until(24_000)
+  counts = counts_of(sampler.samples())
+  expect counts.size == 24 and counts.all(count => 800 <= count <= 1200)
+}
+
+fn either_side(_is_heads: Bool) -> F64 { 0.0 }
+
+fn turn_over(is_heads: Bool, edit _rng: random.Rng) -> Proposal<Bool>? {
+  Proposal { state: not is_heads }
+}
+
+test "a coin that's turned over at every move shows heads half of the time" {
+  set_time_limit(120s)
+  model = Model<Bool>.new(either_side, [Move { name: "turn over", propose: turn_over }])
+  settings = with_chains(each(1, 2, 3), each(2, 10, 100))
+  var sampler = Sampler<Bool>.new(model, true, random.new(1), settings)
+  sampler.run_until(24_000)
+  expect 11_000 <= sampler.samples().count(is_heads => is_heads) <= 13_000
+}
