@@ -107,3 +107,51 @@ test "a coin that's turned over at every move shows heads half of the time" {
   sampler.run_until(24_000)
   expect 11_000 <= sampler.samples().count(is_heads => is_heads) <= 13_000
 }
+
+// States in a ring, where link i joins state i to the next. A state weighs as much as its two
+// links, and a move picks one of them by its strength, so the coldest chain accepts every move.
+type Strength = Int where 1 <= it <= 3
+type Ring = List<Strength> where 2 <= it.size <= 6
+
+fn weight_in(ring: Ring, state: Int) -> F64 {
+  F64(ring[state] + ring[(state - 1).floor_mod(ring.size)])
+}
+
+fn ring_log_weight(state: Int, ring: Ring) -> F64 { weight_in(ring, state).ln() }
+
+fn follow_link(from: Int, edit rng: random.Rng, ring: Ring) -> Proposal<Int>? {
+  goes_on = rng.chance(F64(ring[from]) / weight_in(ring, from))
+  to = (from + if goes_on { 1 } else { -1 }).floor_mod(ring.size)
+
+  // The link's strength is in both chances, so it's left out.
+  Proposal {
+    state: to,
+    log_forward: -ring_log_weight(from, ring),
+    log_backward: -ring_log_weight(to, ring),
+  }
+}
+
+type FewChains = Int where 1 <= it <= 4
+type ShortInterval = Int where 1 <= it <= 12
+
+test "samples follow the weights for any keep_every, even if no move is rejected" (
+  drawn: Ring,
+  chains: FewChains,
+  keep_every: ShortInterval,
+  warm_up: u8,
+  seed: Int,
+) {
+  set_time_limit(120s)
+
+  // With equal links, the hot chains accept every move too.
+  ring = each<Ring>(drawn, List.filled(drawn.size, 1))
+  move = Move<Int> { name: "follow a link", propose: follow_link(_, _, ring) }
+  model = Model<Int>.new(ring_log_weight(_, ring), [move])
+  settings = Settings { ..with_chains(chains, keep_every), warm_up }
+  var sampler = Sampler<Int>.new(model, 0, random.new(seed), settings)
+  sampler.run_until(20_000)
+  for state in 0..ring.size {
+    share = F64(sampler.samples().count(sample => sample == state)) / 20_000.0
+    expect (share - weight_in(ring, state) / F64(2 * ring.sum())).abs() < 0.05
+  }
+}
