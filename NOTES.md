@@ -6,10 +6,6 @@
   with no finite total weight, and only the user knows where that happens.
 - **Do the counts include warm-up?** Here they don't, once it's over. They start again from zero, so
   that they describe the temperatures that the samples came from.
-- **Should an even `keep_every` be guarded against moves that are never rejected?** Here it isn't,
-  and that can break rule 1. With equal weights, trades of two items and `keep_every: 10`, only 12 of
-  the 24 orders of four items are ever sampled, and the report looks healthy. Sometimes skipping a
-  move would cure it, but would change every seeded and saved run.
 - **Should bad odds on a state of zero weight just be a rejection?** Here they're a failure, to show
   up a faulty move. But a step that's scaled by a positive state has NaN for its way back if it ever
   crosses zero, which may end a run after hours.
@@ -21,7 +17,8 @@
   put it back (rule 8). A list of 2 million numbers is thousands of times slower unless it's `Frozen`.
 
 ## Rules that must always hold
-1. In the long run, each state turns up in my samples in proportion to its weight.
+1. In the long run, each state turns up in my samples in proportion to its weight, however often I keep
+   a sample. The one exception is a run that was saved before chains had rests, where rule 6 wins.
 2. Every sample is the state of the chain at temperature 1.
 3. A rejected move leaves its chain where it was, and that state is sampled again.
 4. No chain is ever in a state of zero weight.
@@ -36,6 +33,9 @@
 - The last quarter of warm-up doesn't tune, so that the chains settle at their final temperatures. A
   warm-up of 20 sweeps or fewer doesn't tune at all.
 - If tuning would make two temperatures equal by rounding, that round leaves the ladder as it was.
+- With an even `keep_every`, chains rest during warm-up too. Each rests independently of the others,
+  still takes part in swaps, and on average tries a move in at least nine sweeps of ten.
+- With an odd `keep_every`, no chain rests, and a seed gives the run that it gave in the first version.
 - A ladder may be the single temperature 1. That's plain Metropolis-Hastings, with no round trips.
 - A round trip counts only if all of it came after warm-up. A state that starts in the hottest chain
   has begun one.

@@ -8,13 +8,23 @@ import ./tuning { Round, ends_round, rebalance }
 
 pub type Interval = Int where it >= 1
 
+// Moves that are never rejected can take a chain back and forth between two halves of the states,
+// and an even keep_every would only ever see one half. So in such a run, each chain rests with this
+// chance in each sweep, and tries no move. Reversible moves can't keep to any longer cycle, so an
+// odd keep_every needs no rests.
+//
+// More rests even out the halves sooner, but a chain has to try a move in nine sweeps of ten.
+// Another value would change the runs that users have saved.
+const rest_chance = 0.09
+
 // In a sweep, each chain tries one move, and then every other pair of neighbors tries a swap.
 pub data Settings {
   // The temperatures to start from. Warm-up tunes all but the coldest and the hottest.
   ladder: Ladder,
   // How many sweeps to make before any sample is kept.
   warm_up: Size = 2000,
-  // How many sweeps to make for each sample after that.
+  // How many sweeps to make for each sample after that. If it's even, a chain sometimes rests for a
+  // sweep, and tries no move.
   keep_every: Interval = 1,
 }
 
@@ -22,6 +32,9 @@ pub data Settings {
 internal type Progress {
   warm_up: Size,
   keep_every: Interval,
+  // This is saved, and not worked out from keep_every, since a checkpoint from the first version
+  // has to go on without rests.
+  has_rests: Bool = false,
   pub readonly ladder: Ladder,
   pub readonly sweeps: Size = 0,
   pub readonly tally: Tally,
@@ -54,6 +67,7 @@ internal spec fn Progress.is_start_of(self, settings: Settings) -> Bool {
     and identical(@ladder, settings.ladder)
     and @warm_up == settings.warm_up
     and @keep_every == settings.keep_every
+    and @has_rests == (settings.keep_every % 2 == 0)
 }
 
 internal type Run<State: Owned, Rng: Generator> {
@@ -82,6 +96,7 @@ internal fn Run.new<State: Owned + Copy, Rng: Generator>(
   progress = Progress {
     warm_up: settings.warm_up,
     keep_every: settings.keep_every,
+    has_rests: settings.keep_every % 2 == 0,
     ladder: settings.ladder,
     tally: Tally.new(chains, model.moves.size),
     round: Round.new(chains - 1),
@@ -112,6 +127,7 @@ internal fn Run.sweep<State: Owned + Copy, Rng: Generator>(edit self, model: Mod
   // Only the temperatures between the two ends can change, and only during warm-up.
   claim @progress.warm_up == old @progress.warm_up
   claim @progress.keep_every == old @progress.keep_every
+  claim @progress.has_rests == old @progress.has_rests
   claim @progress.ladder.temperatures.last() == (old @progress.ladder).temperatures.last()
   claim if old @progress.sweeps >= @progress.warm_up {
     identical(@progress.ladder, old @progress.ladder)
@@ -197,39 +213,45 @@ fn Run.move_chains(edit self, model: Model<State, Rng>) fails ModelError {
   claim @only_moved_if_accepted(old self)
   claim if fails { identical(self, old self) }
 
-  var rng = copy @rng, steps = List<Step<State>>()
+  var rng = copy @rng, steps = List<Step<State>?>()
   steps.reserve(@points.size)
   for chain, point in @points {
     invariant every step in steps {
-      if step.accepted is some(next) { model.gives_weight_to(next) }
+      if step?.accepted is some(next) { model.gives_weight_to(next) }
     }
 
-    steps.push(model.step(point, @progress.ladder.temperatures[chain], edit rng))
+    if @progress.has_rests and happens(rest_chance, edit rng) {
+      steps.push(none)
+    } else {
+      steps.push(model.step(point, @progress.ladder.temperatures[chain], edit rng))
+    }
   }
 
   @rng = rng
   @apply(steps)
 }
 
-fn Run.apply(edit self, take steps: List<Step<State>>) {
+// A chain that rested has no step, and nothing is counted for it.
+fn Run.apply(edit self, take steps: List<Step<State>?>) {
   require steps.size == @points.size
 
-  // A chain whose move was rejected stays where it was.
+  // A chain that rested, or whose move was rejected, stays where it was.
   claim every chain, step in old steps {
-    identical(@points[chain], step.accepted else old @points[chain])
+    identical(@points[chain], step?.accepted else old @points[chain])
   }
 
   claim every chain, step in old steps {
     accepted = @progress.tally.accepted_by(chain) - (old @progress.tally).accepted_by(chain)
-    accepted == if step.accepted is none { 0 } else { 1 }
+    accepted == if step?.accepted is none { 0 } else { 1 }
   }
 
-  for chain, step in take steps {
+  for chain, tried in take steps {
     invariant every other, its_step in old steps {
       accepted = @progress.tally.accepted_by(other) - (old @progress.tally).accepted_by(other)
-      accepted == if other >= chain or its_step.accepted is none { 0 } else { 1 }
+      accepted == if other >= chain or its_step?.accepted is none { 0 } else { 1 }
     }
 
+    step = take tried else continue
     @progress.tally.record_move(chain, step.move, step.accepted is not none)
     if take step.accepted is some(point) { @points[chain] = point }
   }

@@ -5,6 +5,9 @@ import crc
 import random
 import tempering { Interval, Ladder, Model, Move, Proposal, Sampler, Settings }
 
+type FewChains = Int where 1 <= it <= 4
+type ShortInterval = Int where 1 <= it <= 12
+
 fn with_chains(chains: Int, keep_every: Interval) -> Settings {
   Settings { ladder: Ladder.geometric(chains, if chains == 1 { 1.0 } else { 8.0 }), keep_every }
 }
@@ -93,6 +96,40 @@ test "with an even keep_every, every order gets its share too" {
   expect counts.size == 24 and counts.all(count => 800 <= count <= 1200)
 }
 
+test "each chain still tries a move in nine sweeps of ten, wherever the run is stopped" {
+  var straight = order_sampler(3, 10), resumed = copy straight
+  straight.run_until(24_000)
+  expect straight.sweeps() == 242_000
+  for chain in straight.report().chains {
+    trades = chain.moves["trade"]
+    expect trades.tried >= 216_000 and trades.accepted == trades.tried
+  }
+
+  for stop in [1, 2000, 2005] {
+    resumed.advance(stop - resumed.sweeps())
+    resumed = Sampler<Order>.resume(orders(), resumed.checkpoint())
+  }
+
+  resumed.run_until(24_000)
+  expect resumed.samples() == straight.samples() and resumed.report() == straight.report()
+}
+
+fn any_count(_count: Int) -> F64 { 0.0 }
+
+// This can't be undone, but it makes a lone chain's state the number of times that it was called.
+fn count_up(count: Int, edit _rng: random.Rng) -> Proposal<Int>? { Proposal { state: count + 1 } }
+
+test "the report counts just the moves that were really tried" (
+  keep_every: ShortInterval,
+  seed: Int,
+) {
+  model = Model<Int>.new(any_count, [Move { name: "count up", propose: count_up }])
+  settings = Settings { ..with_chains(1, keep_every), warm_up: 0 }
+  var sampler = Sampler<Int>.new(model, 0, random.new(seed), settings)
+  sampler.run_until(100)
+  expect sampler.samples().last() == sampler.report().chains[0].moves["count up"].tried
+}
+
 fn either_side(_is_heads: Bool) -> F64 { 0.0 }
 
 fn turn_over(is_heads: Bool, edit _rng: random.Rng) -> Proposal<Bool>? {
@@ -130,9 +167,6 @@ fn follow_link(from: Int, edit rng: random.Rng, ring: Ring) -> Proposal<Int>? {
     log_backward: -ring_log_weight(to, ring),
   }
 }
-
-type FewChains = Int where 1 <= it <= 4
-type ShortInterval = Int where 1 <= it <= 12
 
 test "samples follow the weights for any keep_every, even if no move is rejected" (
   drawn: Ring,

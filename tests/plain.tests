@@ -130,7 +130,11 @@ fn PlainRun.tune(edit self) {
 }
 
 fn PlainRun.sweep(edit self) {
-  for chain in 0..@travelers.size { @try_move(chain) }
+  for chain in 0..@travelers.size {
+    rests = @settings.keep_every % 2 == 0 and @rng.float() < 0.09
+    if not rests { @try_move(chain) }
+  }
+
   for chain in 0..@travelers.size - 1 {
     if chain % 2 == @sweeps % 2 { @try_swap(chain) }
   }
