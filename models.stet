@@ -137,19 +137,39 @@ internal fn Model.step(self, current: Point<State>, temperature: F64, edit rng: 
   claim if succeeds and result.accepted is some(point) { @gives_weight_to(point) }
 
   move = @pick_move(edit rng)
-  rejected = Step<State> { move, accepted: none }
-  proposal = @moves[move].propose(current.state, edit rng) else return rejected
+  proposal = @moves[move].propose(current.state, edit rng) else return Step { move, accepted: none }
+  Step { move, accepted: @judge(move, proposal, current, temperature, edit rng) }
+}
+
+// Returns where this move's proposal leads, or none if it's rejected.
+fn Model.judge(
+  self,
+  move: Size,
+  take proposal: Proposal<State>,
+  current: Point<State>,
+  temperature: F64,
+  edit rng: Rng,
+) -> Point<State>? fails ModelError {
+  spec log_weight = @log_weight((old proposal).state)
+  spec has_good_odds = (old proposal).log_forward.is_finite()
+    and ((old proposal).log_backward.is_finite() or (old proposal).log_backward == -F64.infinity())
+
+  // Zero weight is a rejection that uses no draw, just as if the move had returned none.
+  claim if log_weight == -F64.infinity() {
+    succeeds and result is none and identical(rng, old rng)
+  } else if not has_good_odds {
+    fails :bad_odds(name) and name == @moves[move].name
+  } else {
+    succeeds == log_weight.is_finite()
+  }
+
   log_odds = proposal.log_odds() else fail :bad_odds(@moves[move].name)
-  candidate = @weigh(take proposal.state) else return rejected
+  candidate = try @weigh(take proposal.state)
 
   // The odds belong to the move and not to the target, so they aren't flattened.
   log_gain = (candidate.log_weight - current.log_weight) / temperature
   log_ratio = log_gain + log_odds + @log_picking_odds[move]
-  if happens(acceptance_chance(log_ratio), edit rng) {
-    Step { move, accepted: candidate }
-  } else {
-    rejected
-  }
+  if happens(acceptance_chance(log_ratio), edit rng) { candidate } else { none }
 }
 
 fn Model.pick_move(self, edit rng: Rng) -> Size {

@@ -179,12 +179,21 @@ fn random_model(seed: Int) -> PlainModel {
 
 fn log_weight(state: Int, weights: Weights) -> F64 { F64(weights[state]).ln() }
 
-fn propose(from: Int, edit rng: random.Rng, table: Table, way_back: Table) -> Proposal<Int>? {
-  to = try destination(table, from, edit rng)
+// The odds of a state of zero weight mustn't matter, so those are drawn from every kind of float.
+fn propose(from: Int, edit rng: random.Rng, model: PlainModel, position: Int) -> Proposal<Int>? {
+  move = model.moves[position]
+  to = try destination(move.table, from, edit rng)
+  if model.weights[to] == 0 {
+    var spare = copy rng
+    floats = [F64.nan(), F64.infinity(), -F64.infinity(), F64.max_value(), F64.min_value(), 0.0]
+    log_forward = floats[spare.below(floats.size)]
+    return Proposal { state: to, log_forward, log_backward: floats[spare.below(floats.size)] }
+  }
+
   Proposal {
     state: to,
-    log_forward: chance_in(table, from, to).ln(),
-    log_backward: chance_in(way_back, to, from).ln(),
+    log_forward: chance_in(move.table, from, to).ln(),
+    log_backward: chance_in(model.moves[move.undone_by].table, to, from).ln(),
   }
 }
 
@@ -193,7 +202,7 @@ fn real_model(plain: PlainModel) -> Model<Int> {
     move = plain.moves[position]
     Move<Int> {
       name: "move {position}",
-      propose: propose(_, _, move.table, plain.moves[move.undone_by].table),
+      propose: propose(_, _, plain, position),
       frequency: move.frequency,
       undone_by: if move.undone_by == position { none } else { "move {move.undone_by}" },
     }
