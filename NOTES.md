@@ -6,9 +6,6 @@
   with no finite total weight, and only the user knows where that happens.
 - **Do the counts include warm-up?** Here they don't, once it's over. They start again from zero, so
   that they describe the temperatures that the samples came from.
-- **Should bad odds on a state of zero weight just be a rejection?** Here they're a failure, to show
-  up a faulty move. But a step that's scaled by a positive state has NaN for its way back if it ever
-  crosses zero, which may end a run after hours.
 - **Must deeper trees be saved?** Here a checkpoint stops at the byte format's 128 records, and a hot
   chain may pass that when no sample does. Going deeper needs a flat state, or another format.
 - **Should tuning give the user's ladder back when it has learned too little?** Here it doesn't, and
@@ -21,7 +18,7 @@
    a sample. The one exception is a run that was saved before chains had rests, where rule 6 wins.
 2. Every sample is the state of the chain at temperature 1.
 3. A rejected move leaves its chain where it was, and that state is sampled again.
-4. No chain is ever in a state of zero weight.
+4. No chain is ever in a state of zero weight, and a proposal of one never ends my run.
 5. No sample is kept during warm-up, and no temperature changes after it.
 6. Resuming from a checkpoint gives exactly the run that I'd have had without stopping.
 7. The counts say what happened, and a round trip is only counted when a state has gone from the
@@ -40,5 +37,7 @@
 - A round trip counts only if all of it came after warm-up. A state that starts in the hottest chain
   has begun one.
 - A proposal with no way back (a `log_backward` of minus infinity) is rejected. Any other odds that
-  aren't finite are a failure.
+  aren't finite are a failure, unless the state has zero weight.
+- After a proposal of zero weight, the run goes on just as if the move had returned none, even if it
+  was resumed from the first version's checkpoint.
 - After a failure the generator is back where it was, so trying again fails in the same way.

@@ -163,7 +163,12 @@ fn Model.judge(
     succeeds == log_weight.is_finite()
   }
 
-  log_odds = proposal.log_odds() else fail :bad_odds(@moves[move].name)
+  log_odds = proposal.log_odds() else {
+    // There may be no way to work out the odds of a state that can't be entered.
+    if @log_weight(proposal.state) == -F64.infinity() { return none }
+    fail :bad_odds(@moves[move].name)
+  }
+
   candidate = try @weigh(take proposal.state)
 
   // The odds belong to the move and not to the target, so they aren't flattened.
