@@ -1,17 +1,7 @@
 # Notes
 
 ## Open questions about the spec
-- **Does tuning choose the hottest temperature, or the number of chains?** Here it doesn't. The user
-  gives both, and tuning moves the temperatures in between. Flattening a target too far can leave it
-  with no finite total weight, and only the user knows where that happens.
-- **Do the counts include warm-up?** Here they don't, once it's over. They start again from zero, so
-  that they describe the temperatures that the samples came from.
-- **Must deeper trees be saved?** Here a checkpoint stops at the byte format's 128 records, and a hot
-  chain may pass that when no sample does. Going deeper needs a flat state, or another format.
-- **Should tuning give the user's ladder back when it has learned too little?** Here it doesn't, and
-  a warm-up that ends before the chains settle can halve the round trips.
-- **Must a generator that's large be cheap to use?** Here each sweep copies it, so that a failure can
-  put it back (rule 8). A list of 2 million numbers is thousands of times slower unless it's `Frozen`.
+None.
 
 ## Rules that must always hold
 1. In the long run, each state turns up in my samples in proportion to its weight, however often I keep
@@ -29,6 +19,7 @@
 - Every chain starts in the one state that the user gives. A start of zero weight is refused.
 - The last quarter of warm-up doesn't tune, so that the chains settle at their final temperatures. A
   warm-up of 20 sweeps or fewer doesn't tune at all.
+- Tuning never gives the starting ladder back, even if that was the better one.
 - If tuning would make two temperatures equal by rounding, that round leaves the ladder as it was.
 - With an even `keep_every`, chains rest during warm-up too. Each rests independently of the others,
   still takes part in swaps, and on average tries a move in at least nine sweeps of ten.
