@@ -5,15 +5,18 @@ None.
 
 ## Rules that must always hold
 1. In the long run, each state turns up in my samples in proportion to its weight, however often I keep
-   a sample. The one exception is a run that was saved before chains had rests, where rule 6 wins.
+   a sample. With two parts, that's its prior times its likelihood. The one exception is a run that
+   was saved before chains had rests, where rule 6 wins.
 2. Every sample is the state of the chain at temperature 1.
 3. A rejected move leaves its chain where it was, and that state is sampled again.
-4. No chain is ever in a state of zero weight, and a proposal of one never ends my run.
+4. No chain is ever in a state of zero weight, and a proposal or a fresh draw of one never ends my run.
 5. No sample is kept during warm-up, and no temperature changes after it.
 6. Resuming from a checkpoint gives exactly the run that I'd have had without stopping.
 7. The counts say what happened, and a round trip is only counted when a state has gone from the
    hottest chain to the coldest and back.
 8. No sample is lost before I take it, and a call that fails leaves the run at its last whole sweep.
+9. The evidence counts each sweep after warm-up exactly once, however I stop, resume or take samples.
+   A failed sweep adds nothing.
 
 ## Other rules that a user would notice
 - Every chain starts in the one state that the user gives. A start of zero weight is refused.
@@ -32,3 +35,8 @@ None.
 - After a proposal of zero weight, the run goes on just as if the move had returned none, even if it
   was resumed from the first version's checkpoint.
 - After a failure the generator is back where it was, so trying again fails in the same way.
+- A bad log prior is a failure even where the likelihood would be zero, since that isn't called.
+- A fresh draw of zero prior counts as tried, though the evidence leaves it out. The chains' states in
+  that sweep still count.
+- Without fresh draws, the report says that none were tried.
+- The standard error is that of the log of the evidence.
