@@ -5,14 +5,15 @@ import ./generators { Generator }
 import ./models { Frequency, Model, Point }
 import ./runs { Progress, Run }
 
-pub type CheckpointError = unreadable | different_moves | different_weights
+pub type CheckpointError = unreadable | different_moves | different_weights | different_parts
 
 CheckpointError is Shown {
   fn text(self) -> Text {
     match self {
       :unreadable => "the checkpoint is damaged, or is for another type of state or generator"
       :different_moves => "the checkpoint was made with other moves, or with other frequencies"
-      :different_weights => "the checkpoint was made with another log weight"
+      :different_weights => "the checkpoint was made with another log weight, prior or likelihood"
+      :different_parts => "only one of the checkpoint and the model has a prior and a likelihood"
     }
   }
 }
@@ -22,7 +23,15 @@ data SavedMove { name: Text, frequency: Frequency, undone_by: Text? }
 
 // A checkpoint is this header, then the generator, the chains' states and the samples. They aren't
 // one generic record, since the compiler can't prove the guards of its reader for an importer.
-data Header is Bytes { moves: List<SavedMove>, progress: Progress, log_weights: List<F64> }
+data Header {
+  moves: List<SavedMove>,
+  progress: Progress,
+  log_likelihoods: List<F64>,
+  // This is none for a model with a single log weight.
+  log_priors: List<F64>? = none,
+}
+
+Header is Bytes { log_likelihoods as "log_weights" }
 
 // The bytes end with a CRC-32 of the rest. Without it, a damaged generator or state could read back
 // as a valid one, and quietly give a different run.
@@ -51,9 +60,13 @@ internal fn encode<State: Owned + Copy + Bytes<Anywhere>, Rng: Generator + Bytes
 ) -> List<u8> fails TooDeep {
   _ = must_be_saved_whole<State> and must_be_saved_whole<Rng>
 
-  log_weights = run.points.map(point => point.log_weight)
-  var saved =
-    bytes.encode(Header { moves: saved_moves(model), progress: run.progress, log_weights })
+  var saved = bytes.encode(Header {
+    moves: saved_moves(model),
+    progress: run.progress,
+    log_likelihoods: run.points.map(point => point.log_likelihood),
+    log_priors: if model.has_prior() { run.points.map(point => point.log_prior) } else { none },
+  })
+
   bytes.encode_deep_to(run.rng, edit saved)
   bytes.encode_deep_to(run.points.map(point => point.state), edit saved)
   bytes.encode_deep_to(run.samples, edit saved)
@@ -80,8 +93,13 @@ internal fn decode<State: Owned + Bytes<Anywhere>, Rng: Generator + Bytes<Anywhe
   }
 
   if header.moves != saved_moves(model) { fail :different_moves }
+  if model.has_prior() != (header.log_priors is not none) { fail :different_parts }
   points = weigh_all(model, states) else fail :different_weights
-  if points.map(point => point.log_weight) != header.log_weights { fail :different_weights }
+  if points.map(point => point.log_likelihood) != header.log_likelihoods { fail :different_weights }
+  if header.log_priors is some(log_priors) and points.map(point => point.log_prior) != log_priors {
+    fail :different_weights
+  }
+
   Run<State, Rng>.of_parts(header.progress, points, rng, samples) else fail :unreadable
 }
 

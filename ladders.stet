@@ -1,8 +1,8 @@
 // The temperatures of the chains.
 import bytes { Bytes }
 
-// One temperature for each chain, coldest first. A chain at temperature T samples the weights
-// raised to the power 1 / T, so the first chain samples the target itself.
+// One temperature for each chain, coldest first. A chain at temperature T raises the weights, or
+// with a prior just the likelihood, to the power 1 / T. So the first samples the target itself.
 pub type Ladder { pub readonly temperatures: List<F64> }
   claim @temperatures.size >= 1 and @temperatures[0] == 1.0
   claim every temperature in @temperatures { temperature.is_finite() }

@@ -26,6 +26,8 @@ pub type ModelError =
   | repeated_name(Text)
   | unpaired(Text)
   | bad_log_weight(F64)
+  | bad_log_prior(F64)
+  | bad_log_likelihood(F64)
   | bad_odds(Text)
 
 ModelError is Shown {
@@ -35,6 +37,9 @@ ModelError is Shown {
       :repeated_name(name) => "two moves are named {name}"
       :unpaired(name) => "the move {name} must be undone by a move that it undoes in turn"
       :bad_log_weight(value) => "a log weight was {value}, and must be finite or minus infinity"
+      :bad_log_prior(value) => "a log prior was {value}, and must be finite or minus infinity"
+      :bad_log_likelihood(value) =>
+        "a log likelihood was {value}, and must be finite or minus infinity"
       :bad_odds(name) =>
         "the move {name} gave bad odds: both must be finite, or log_backward minus infinity"
     }
@@ -42,7 +47,9 @@ ModelError is Shown {
 }
 
 pub type Model<State: Owned, Rng: Generator = random.Rng> {
-  log_weight: fn(State) -> F64,
+  // A single log weight is flattened whole, so it's held as a likelihood with no prior.
+  prior: (fn(State) -> F64)? = none,
+  log_likelihood: fn(State) -> F64,
   pub readonly moves: List<Move<State, Rng>>,
   // For each move, the sum of its frequency and those of the moves before it.
   running_totals: List<Int>,
@@ -56,9 +63,14 @@ pub type Model<State: Owned, Rng: Generator = random.Rng> {
       == move.frequency + if position == 0 { 0 } else { @running_totals[position - 1] }
   }
 
-// A state whose weight isn't zero, with its log weight, so that each state is weighed only once.
-internal type Point<State: Owned> { pub readonly state: State, pub readonly log_weight: F64 }
-  claim @log_weight.is_finite()
+// A state whose weight isn't zero, with both parts of that, so that each state is weighed only
+// once.
+internal type Point<State: Owned> {
+  pub readonly state: State,
+  pub readonly log_prior: F64,
+  pub readonly log_likelihood: F64,
+}
+  claim @log_prior.is_finite() and @log_likelihood.is_finite()
 
 // One step of a chain: the position of the move that was tried, and where it led if it was
 // accepted.
@@ -89,31 +101,68 @@ pub fn Model.new(
     running_totals.push((running_totals.last() else 0) + move.frequency)
   }
 
-  Model { log_weight, moves, running_totals, log_picking_odds }
+  Model { log_likelihood: log_weight, moves, running_totals, log_picking_odds }
+}
+
+// A model whose weights are a prior times a likelihood, of which only the likelihood is flattened.
+// Either part may be minus infinity, and the prior needn't add up to 1. `log_likelihood` is only
+// called on a state whose log prior is finite.
+pub fn Model.with_prior(
+  take log_prior: fn(State) -> F64,
+  take log_likelihood: fn(State) -> F64,
+  take moves: List<Move<State, Rng>>,
+) -> Model<State, Rng> fails ModelError {
+  Model { ..Model<State, Rng>.new(log_likelihood, moves), prior: log_prior }
+}
+
+internal fn Model.has_prior(self) -> Bool { @prior is not none }
+
+fn Model.log_prior(self, state: State) -> F64 {
+  if @prior is some(log_prior) { log_prior(state) } else { 0.0 }
 }
 
 fn Move.reverse_name(self) -> Str { @undone_by else @name }
 
 // Returns none for a state of zero weight.
 internal fn Model.weigh(self, take state: State) -> Point<State>? fails ModelError {
-  claim fails == (@log_weight(old state).is_nan() or @log_weight(old state) == F64.infinity())
-  claim if fails :bad_log_weight(value) { identical(value, @log_weight(old state)) }
-  claim if succeeds {
-    (result is none) == (@log_weight(old state) == -F64.infinity())
+  claim succeeds == (@can_enter(old state) or @rules_out(old state))
+  claim if succeeds { (result is none) == @rules_out(old state) }
+
+  // A failure names the part that was bad, and gives its value.
+  claim if fails and not @log_prior(old state).is_finite() {
+    fails :bad_log_prior(value) and identical(value, @log_prior(old state))
+  } else if fails and @has_prior() {
+    fails :bad_log_likelihood(value) and identical(value, @log_likelihood(old state))
+  } else if fails {
+    fails :bad_log_weight(value) and identical(value, @log_likelihood(old state))
   }
 
-  log_weight = @log_weight(state)
-  if log_weight == -F64.infinity() { return none }
-  if not log_weight.is_finite() { fail :bad_log_weight(log_weight) }
-  Point { state, log_weight }
+  log_prior = @log_prior(state)
+  if log_prior == -F64.infinity() { return none }
+  if not log_prior.is_finite() { fail :bad_log_prior(log_prior) }
+
+  log_likelihood = @log_likelihood(state)
+  if log_likelihood.is_finite() { return Point { state, log_prior, log_likelihood } }
+  if log_likelihood == -F64.infinity() { return none }
+  if @has_prior() { fail :bad_log_likelihood(log_likelihood) }
+  fail :bad_log_weight(log_likelihood)
 }
 
-internal spec fn Model.can_enter(self, state: State) -> Bool { @log_weight(state).is_finite() }
+internal spec fn Model.can_enter(self, state: State) -> Bool {
+  @log_prior(state).is_finite() and @log_likelihood(state).is_finite()
+}
 
-// Whether the model gives a point's state some weight, and it's the weight that's stored with it.
+// Whether a state has zero weight.
+spec fn Model.rules_out(self, state: State) -> Bool {
+  @log_prior(state) == -F64.infinity()
+    or (@log_prior(state).is_finite() and @log_likelihood(state) == -F64.infinity())
+}
+
+// Whether the model gives a point's state some weight, in the parts that are stored with it.
 internal spec fn Model.gives_weight_to(self, point: Point<State>) -> Bool {
-  @log_weight(point.state) > -F64.infinity()
-    and identical(@log_weight(point.state), point.log_weight)
+  @can_enter(point.state)
+    and identical(@log_prior(point.state), point.log_prior)
+    and identical(@log_likelihood(point.state), point.log_likelihood)
 }
 
 internal spec fn Model.gives_weight_to_all(self, points: [Point<State>]) -> Bool {
@@ -121,7 +170,8 @@ internal spec fn Model.gives_weight_to_all(self, points: [Point<State>]) -> Bool
 }
 
 internal spec fn Model.agrees_with(self, point: Point<State>) -> Bool {
-  @log_weight(point.state) == point.log_weight
+  @log_prior(point.state) == point.log_prior
+    and @log_likelihood(point.state) == point.log_likelihood
 }
 
 internal spec fn Model.has_moves_like(self, other: Model<State, Rng>) -> Bool {
@@ -131,7 +181,7 @@ internal spec fn Model.has_moves_like(self, other: Model<State, Rng>) -> Bool {
   }
 }
 
-// Tries one move, on the target whose weights are raised to the power 1 / temperature.
+// Tries one move, on the target whose likelihood is raised to the power 1 / temperature.
 internal fn Model.step(self, current: Point<State>, temperature: F64, edit rng: Rng) -> Step<State>
     fails ModelError {
   claim if succeeds and result.accepted is some(point) { @gives_weight_to(point) }
@@ -150,29 +200,31 @@ fn Model.judge(
   temperature: F64,
   edit rng: Rng,
 ) -> Point<State>? fails ModelError {
-  spec log_weight = @log_weight((old proposal).state)
   spec has_good_odds = (old proposal).log_forward.is_finite()
     and ((old proposal).log_backward.is_finite() or (old proposal).log_backward == -F64.infinity())
 
   // Zero weight is a rejection that uses no draw, just as if the move had returned none.
-  claim if log_weight == -F64.infinity() {
+  claim if @rules_out((old proposal).state) {
     succeeds and result is none and identical(rng, old rng)
   } else if not has_good_odds {
     fails :bad_odds(name) and name == @moves[move].name
   } else {
-    succeeds == log_weight.is_finite()
+    succeeds == @can_enter((old proposal).state)
   }
 
   log_odds = proposal.log_odds() else {
     // There may be no way to work out the odds of a state that can't be entered.
-    if @log_weight(proposal.state) == -F64.infinity() { return none }
+    has_zero_weight = (@weigh(take proposal.state) is none) catch _ { false }
+    if has_zero_weight { return none }
     fail :bad_odds(@moves[move].name)
   }
 
   candidate = try @weigh(take proposal.state)
 
   // The odds belong to the move and not to the target, so they aren't flattened.
-  log_gain = (candidate.log_weight - current.log_weight) / temperature
+  log_gain = (candidate.log_prior - current.log_prior)
+    + (candidate.log_likelihood - current.log_likelihood) / temperature
+
   log_ratio = log_gain + log_odds + @log_picking_odds[move]
   if happens(acceptance_chance(log_ratio), edit rng) { candidate } else { none }
 }

@@ -74,8 +74,8 @@ proof fn sweeps_carry_on(
   if sweeps > midway.sweeps() { sweeps_carry_on(start, midway, sweeps - 1) }
 }
 
-// Any model that accepts a checkpoint has the same moves, and the same weight for each chain's
-// state.
+// Any model that accepts a checkpoint has the same moves and parts, and the same prior and
+// likelihood for each chain's state.
 pub proof fn another_model_is_refused(
   sampler: Sampler<State, Counter>,
   other: Model<State, Counter>,
@@ -83,6 +83,7 @@ pub proof fn another_model_is_refused(
   claim if sampler.checkpoint() returns saved
       and Sampler<State, Counter>.resume(other, saved) returns _ {
     other.has_moves_like(sampler.model)
+      and other.has_prior() == sampler.model.has_prior()
       and every point in sampler.run.points { other.agrees_with(point) }
   }
 }

@@ -291,11 +291,12 @@ fn Progress.end_sweep<State: Owned>(edit self, points: [Point<State>], moves: Si
   if @sweeps == @warm_up { @tally = Tally.new(@tally.moves.size, moves) }
 }
 
-// The chance of accepting a swap between this chain and the next hotter one.
+// The chance of accepting a swap between this chain and the next hotter one. They have the same
+// prior, so it cancels out.
 fn swap_chance<State: Owned>(ladder: Ladder, points: [Point<State>], colder: Size) -> F64 {
   gap = 1.0 / ladder.temperatures[colder] - 1.0 / ladder.temperatures[colder + 1]
 
   // Multiplying first can't give NaN, as a gap that rounds to 0 times a difference that overflows
   // would.
-  acceptance_chance(gap * points[colder + 1].log_weight - gap * points[colder].log_weight)
+  acceptance_chance(gap * points[colder + 1].log_likelihood - gap * points[colder].log_likelihood)
 }

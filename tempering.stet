@@ -202,7 +202,8 @@ pub fn Sampler.checkpoint<State: Copy + Bytes<Anywhere>, Rng: Generator + Bytes<
 }
 
 // Picks up a run where its checkpoint was made. The model has to be the same one. It's refused if
-// its list of moves differs, or if it gives another weight to a state that a chain is in.
+// it differs in its list of moves or in having a prior, or if it gives another weight, prior or
+// likelihood to a state that a chain is in.
 pub fn Sampler.resume<State: Copy + Bytes<Anywhere>, Rng: Generator + Bytes<Anywhere>>(
   take model: Model<State, Rng>,
   checkpoint: [u8],

@@ -9,7 +9,15 @@ type Table = [Weights; 5]
 
 // `undone_by` is the position of the move that undoes this one, which may be its own.
 data PlainMove { table: Table, frequency: u8, undone_by: Int }
-data PlainModel { weights: Weights, moves: List<PlainMove> }
+
+// With a prior, `weights` is the likelihood.
+data PlainModel { weights: Weights, moves: List<PlainMove>, prior: Weights? = none }
+
+type Kind = one_weight | two_parts
+
+fn PlainModel.prior_of(self, state: Int) -> F64 {
+  if @prior is some(prior) { F64(prior[state]) } else { 1.0 }
+}
 
 fn chance_in(table: Table, from: Int, to: Int) -> F64 {
   if table[from][to] == 0 { 0.0 } else { F64(table[from][to]) / table[from].sum(F64) }
@@ -59,7 +67,7 @@ fn PlainRun.note_ends(edit self) {
 
 // A state's weight in this chain's flattened target.
 fn PlainRun.weight(self, chain: Int, state: Int) -> F64 {
-  F64(@model.weights[state]).pow(1.0 / @temperatures[chain])
+  @model.prior_of(state) * F64(@model.weights[state]).pow(1.0 / @temperatures[chain])
 }
 
 fn PlainRun.try_move(edit self, chain: Int) {
@@ -156,14 +164,18 @@ fn PlainRun.counts(self, chain: Int, what: Str) -> (Int, Int) {
   (tries.size, tries.count(entry => entry.2))
 }
 
-// About one weight in four is zero, but never the starting state's. Of the four moves, none, two or
-// all are in pairs.
-fn random_model(seed: Int) -> PlainModel {
-  var rng = random.stream(seed, 1)
+// About one weight in four is zero, but never the starting state's.
+fn random_weights(edit rng: random.Rng) -> Weights {
   var weights: Weights = [0; 5]
   for edit weight in weights { weight = u8(rng.below(4).pow(5)) }
   weights[0] += 1
+  weights
+}
 
+// Of the four moves, none, two or all are in pairs.
+fn random_model(seed: Int, kind: Kind) -> PlainModel {
+  var rng = random.stream(seed, 1)
+  weights = random_weights(edit rng)
   pairings = [[0, 1, 2, 3], [2, 1, 0, 3], [3, 2, 1, 0]]
   moves = pairings[rng.below(3)].map(undone_by => {
     var table: Table = [[0; 5]; 5]
@@ -174,7 +186,10 @@ fn random_model(seed: Int) -> PlainModel {
     PlainMove { table, frequency: u8(rng.between(1, 3)), undone_by }
   })
 
-  PlainModel { weights, moves }
+  match kind {
+    :one_weight => PlainModel { weights, moves }
+    :two_parts => PlainModel { weights, moves, prior: random_weights(edit rng) }
+  }
 }
 
 fn log_weight(state: Int, weights: Weights) -> F64 { F64(weights[state]).ln() }
@@ -183,7 +198,7 @@ fn log_weight(state: Int, weights: Weights) -> F64 { F64(weights[state]).ln() }
 fn propose(from: Int, edit rng: random.Rng, model: PlainModel, position: Int) -> Proposal<Int>? {
   move = model.moves[position]
   to = try destination(move.table, from, edit rng)
-  if model.weights[to] == 0 {
+  if model.weights[to] == 0 or model.prior_of(to) == 0.0 {
     var spare = copy rng
     floats = [F64.nan(), F64.infinity(), -F64.infinity(), F64.max_value(), F64.min_value(), 0.0]
     log_forward = floats[spare.below(floats.size)]
@@ -208,7 +223,8 @@ fn real_model(plain: PlainModel) -> Model<Int> {
     }
   })
 
-  Model<Int>.new(log_weight(_, plain.weights), moves)
+  prior = plain.prior else return Model<Int>.new(log_weight(_, plain.weights), moves)
+  Model<Int>.with_prior(log_weight(_, prior), log_weight(_, plain.weights), moves)
 }
 
 fn expect_same(sampler: Sampler<Int>, plain: PlainRun) {
@@ -231,8 +247,8 @@ fn expect_same(sampler: Sampler<Int>, plain: PlainRun) {
   }
 }
 
-fn compare_runs(seed: Int, settings: Settings) {
-  model = random_model(seed)
+fn compare_runs(seed: Int, kind: Kind, settings: Settings) {
+  model = random_model(seed, kind)
   var sampler = Sampler<Int>.new(real_model(model), 0, random.new(seed), settings)
   var plain = PlainRun.new(model, seed, settings)
   for sweeps in [5, 45, 100] {
@@ -245,9 +261,10 @@ fn compare_runs(seed: Int, settings: Settings) {
 test "a run matches the plain algorithm, draw for draw" (seed: Int) {
   ladder = Ladder.of([1.0, 1.7, 4.0, 9.0, 60.0].first_items(each(1, 2, 3, 5)))
   (warm_up, keep_every) = each((0, 1), (7, 3), (20, 1), (21, 2), (99, 4))
-  compare_runs(seed, Settings { ladder, warm_up, keep_every })
+  compare_runs(seed, each(Kind.all), Settings { ladder, warm_up, keep_every })
 }
 
 test "a run with many chains matches it too" {
-  compare_runs(each(1..=3), Settings { ladder: Ladder.geometric(40, 60.0), warm_up: 44 })
+  settings = Settings { ladder: Ladder.geometric(40, 60.0), warm_up: 44 }
+  compare_runs(each(1..=3), each(Kind.all), settings)
 }

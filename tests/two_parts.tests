@@ -1,0 +1,71 @@
+// Models with a prior and a likelihood, and no fresh draws.
+import arrays
+import random
+import tempering { Ladder, Model, ModelError, Move, Proposal, Sampler, Settings, ZeroWeightStart }
+import ./examples {
+  Faces, Word, die_likelihood, die_prior, die_sampler, giving_up, on_face, share_of_short,
+  within_prior, word_likelihood, word_moves, word_prior, word_sampler, zero,
+}
+
+test "a prior that isn't flattened keeps the hot chains near the short words" {
+  set_time_limit(120s)
+  var sampler = word_sampler(Model<Word>.with_prior(word_prior, word_likelihood, word_moves))
+  sampler.run_until(200_000)
+  expect (share_of_short(sampler.samples()) - 0.903).abs() < 0.03
+}
+
+fn die(prior: Faces, likelihood: Faces, move: Move<Int> = giving_up) -> Model<Int> {
+  Model<Int>.with_prior(on_face(_, prior), within_prior(_, prior, likelihood), [move])
+}
+
+fn offer(_face: Int, edit _rng: random.Rng, proposal: Proposal<Int>) -> Proposal<Int>? { proposal }
+
+fn offering(face: Int, log_forward: F64 = 0.0) -> Move<Int> {
+  Move { name: "offer", propose: offer(_, _, Proposal { state: face, log_forward }) }
+}
+
+test "a start is refused if either part is zero" {
+  model = die(die_prior, die_likelihood)
+  settings = Settings { ladder: Ladder.of([1.0]) }
+  expect Sampler<Int>.new(model, each(5, 6), random.new(1), settings) fails ZeroWeightStart {}
+}
+
+test "a proposal is rejected if either part is zero, whatever its odds are" {
+  move = offering(each(5, 6), each(0.0, F64.min_value(), F64.nan()))
+  var sampler = die_sampler(die(die_prior, die_likelihood, move))
+  sampler.run_until(100)
+  expect sampler.samples() == List.filled(100, 1)
+  expect sampler.report().chains.all(chain => chain.moves["offer"].rate() == 0.0)
+}
+
+test "a failure says which part was bad, unless the odds were bad too" {
+  var prior = die_prior, likelihood = die_likelihood
+  prior[3] = each(F64.nan(), F64.infinity())
+  likelihood[3] = prior[3]
+
+  var sampler = die_sampler(die(prior, likelihood, offering(4)))
+  expect sampler.advance(1) fails :bad_log_prior(_)
+  sampler = die_sampler(die(die_prior, likelihood, offering(4)))
+  expect sampler.advance(1) fails :bad_log_likelihood(_)
+  sampler = die_sampler(die(each(prior, die_prior), likelihood, offering(4, F64.nan())))
+  expect sampler.advance(1) fails :bad_odds("offer")
+}
+
+expect "{ModelError.bad_log_prior(F64.nan())}".starts_with("a log prior was NaN")
+expect "{ModelError.bad_log_likelihood(F64.nan())}".starts_with("a log likelihood was NaN")
+
+test "a checkpoint is refused if either part has changed, even if their product hasn't" {
+  saved = die_sampler(die(die_prior, die_likelihood)).checkpoint()
+  expect Sampler<Int>.resume(die(die_prior, die_likelihood), saved) succeeds
+
+  (more, less) = each((1.0, 0.0), (0.0, 1.0), (1.0, 1.0))
+  other = die(arrays.map(die_prior, x => x + more), arrays.map(die_likelihood, x => x - less))
+  expect Sampler<Int>.resume(other, saved) fails :different_weights
+}
+
+test "one log weight can't take the place of two parts, nor they its place" {
+  parts = die(die_prior, die_likelihood)
+  whole = Model<Int>.new(on_face(_, [0.0, 2.0.ln(), 3.0.ln(), 4.0.ln(), zero, zero]), [giving_up])
+  expect Sampler<Int>.resume(whole, die_sampler(parts).checkpoint()) fails :different_parts
+  expect Sampler<Int>.resume(parts, die_sampler(whole).checkpoint()) fails :different_parts
+}
