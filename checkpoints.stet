@@ -5,7 +5,12 @@ import ./generators { Generator }
 import ./models { Frequency, Model, Point }
 import ./runs { Progress, Run }
 
-pub type CheckpointError = unreadable | different_moves | different_weights | different_parts
+pub type CheckpointError =
+  | unreadable
+  | different_moves
+  | different_weights
+  | different_parts
+  | different_draws
 
 CheckpointError is Shown {
   fn text(self) -> Text {
@@ -14,6 +19,7 @@ CheckpointError is Shown {
       :different_moves => "the checkpoint was made with other moves, or with other frequencies"
       :different_weights => "the checkpoint was made with another log weight, prior or likelihood"
       :different_parts => "only one of the checkpoint and the model has a prior and a likelihood"
+      :different_draws => "only one of the checkpoint and the model has fresh draws"
     }
   }
 }
@@ -29,6 +35,7 @@ data Header {
   log_likelihoods: List<F64>,
   // This is none for a model with a single log weight.
   log_priors: List<F64>? = none,
+  has_draws: Bool = false,
 }
 
 Header is Bytes { log_likelihoods as "log_weights" }
@@ -65,6 +72,7 @@ internal fn encode<State: Owned + Copy + Bytes<Anywhere>, Rng: Generator + Bytes
     progress: run.progress,
     log_likelihoods: run.points.map(point => point.log_likelihood),
     log_priors: if model.has_prior() { run.points.map(point => point.log_prior) } else { none },
+    has_draws: model.has_draws(),
   })
 
   bytes.encode_deep_to(run.rng, edit saved)
@@ -94,6 +102,7 @@ internal fn decode<State: Owned + Bytes<Anywhere>, Rng: Generator + Bytes<Anywhe
 
   if header.moves != saved_moves(model) { fail :different_moves }
   if model.has_prior() != (header.log_priors is not none) { fail :different_parts }
+  if model.has_draws() != header.has_draws { fail :different_draws }
   points = weigh_all(model, states) else fail :different_weights
   if points.map(point => point.log_likelihood) != header.log_likelihoods { fail :different_weights }
   if header.log_priors is some(log_priors) and points.map(point => point.log_prior) != log_priors {

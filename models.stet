@@ -46,9 +46,14 @@ ModelError is Shown {
   }
 }
 
+data Prior<State: Owned, Rng: Generator> {
+  log_weight: fn(State) -> F64,
+  draw: (fn(edit Rng) -> State)?,
+}
+
 pub type Model<State: Owned, Rng: Generator = random.Rng> {
   // A single log weight is flattened whole, so it's held as a likelihood with no prior.
-  prior: (fn(State) -> F64)? = none,
+  prior: Prior<State, Rng>? = none,
   log_likelihood: fn(State) -> F64,
   pub readonly moves: List<Move<State, Rng>>,
   // For each move, the sum of its frequency and those of the moves before it.
@@ -75,6 +80,9 @@ internal type Point<State: Owned> {
 // One step of a chain: the position of the move that was tried, and where it led if it was
 // accepted.
 internal data Step<State: Owned> { move: Size, accepted: Point<State>? }
+
+// A fresh draw from the prior, which no chain has been offered yet.
+internal type Draw<State: Owned> = zero_prior | zero_likelihood | weighed(Point<State>)
 
 // `log_weight` returns the natural log of a state's weight, or minus infinity for a weight of zero.
 // The weights needn't add up to 1.
@@ -107,18 +115,25 @@ pub fn Model.new(
 // A model whose weights are a prior times a likelihood, of which only the likelihood is flattened.
 // Either part may be minus infinity, and the prior needn't add up to 1. `log_likelihood` is only
 // called on a state whose log prior is finite.
+//
+// `draw` returns an independent state from the prior. If it's given, every sweep offers one to the
+// hottest chain.
 pub fn Model.with_prior(
   take log_prior: fn(State) -> F64,
   take log_likelihood: fn(State) -> F64,
   take moves: List<Move<State, Rng>>,
+  take draw: (fn(edit Rng) -> State)? = none,
 ) -> Model<State, Rng> fails ModelError {
-  Model { ..Model<State, Rng>.new(log_likelihood, moves), prior: log_prior }
+  prior = Prior<State, Rng> { log_weight: log_prior, draw }
+  Model { ..Model<State, Rng>.new(log_likelihood, moves), prior }
 }
 
 internal fn Model.has_prior(self) -> Bool { @prior is not none }
 
+internal fn Model.has_draws(self) -> Bool { @prior?.draw is not none }
+
 fn Model.log_prior(self, state: State) -> F64 {
-  if @prior is some(log_prior) { log_prior(state) } else { 0.0 }
+  if @prior is some(prior) { prior.log_weight(state) } else { 0.0 }
 }
 
 fn Move.reverse_name(self) -> Str { @undone_by else @name }
@@ -137,9 +152,23 @@ internal fn Model.weigh(self, take state: State) -> Point<State>? fails ModelErr
     fails :bad_log_weight(value) and identical(value, @log_likelihood(old state))
   }
 
+  log_prior = try @weigh_prior(state)
+  @weigh_likelihood(state, log_prior)
+}
+
+// Returns a state's log prior, or none if its prior is zero.
+fn Model.weigh_prior(self, state: State) -> F64? fails ModelError {
   log_prior = @log_prior(state)
   if log_prior == -F64.infinity() { return none }
   if not log_prior.is_finite() { fail :bad_log_prior(log_prior) }
+  log_prior
+}
+
+// Finishes weighing a state, or returns none if its likelihood is zero. Nothing else calls the
+// user's likelihood.
+fn Model.weigh_likelihood(self, take state: State, log_prior: F64) -> Point<State>?
+    fails ModelError {
+  proved require log_prior.is_finite()
 
   log_likelihood = @log_likelihood(state)
   if log_likelihood.is_finite() { return Point { state, log_prior, log_likelihood } }
@@ -227,6 +256,18 @@ fn Model.judge(
 
   log_ratio = log_gain + log_odds + @log_picking_odds[move]
   if happens(acceptance_chance(log_ratio), edit rng) { candidate } else { none }
+}
+
+// Returns none if the model has no fresh draws.
+internal fn Model.draw(self, edit rng: Rng) -> Draw<State>? fails ModelError {
+  claim if succeeds { (result is not none) == @has_draws() }
+  claim if succeeds and result is some(:weighed(point)) { @gives_weight_to(point) }
+
+  draw = try @prior?.draw
+  state = draw(edit rng)
+  log_prior = @weigh_prior(state) else return :zero_prior
+  point = @weigh_likelihood(state, log_prior) else return :zero_likelihood
+  :weighed(point)
 }
 
 fn Model.pick_move(self, edit rng: Rng) -> Size {

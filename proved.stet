@@ -84,6 +84,7 @@ pub proof fn another_model_is_refused(
       and Sampler<State, Counter>.resume(other, saved) returns _ {
     other.has_moves_like(sampler.model)
       and other.has_prior() == sampler.model.has_prior()
+      and other.has_draws() == sampler.model.has_draws()
       and every point in sampler.run.points { other.agrees_with(point) }
   }
 }

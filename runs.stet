@@ -2,7 +2,7 @@
 import bytes { Bytes }
 import ./generators { Generator, happens }
 import ./ladders { Ladder }
-import ./models { Model, ModelError, Point, Step, acceptance_chance }
+import ./models { Draw, Model, ModelError, Point, Step, acceptance_chance }
 import ./tallies { Tally }
 import ./tuning { Round, ends_round, rebalance }
 
@@ -17,7 +17,8 @@ pub type Interval = Int where it >= 1
 // Another value would change the runs that users have saved.
 const rest_chance = 0.09
 
-// In a sweep, each chain tries one move, and then every other pair of neighbors tries a swap.
+// In a sweep, each chain tries one move, the hottest is offered a fresh draw if the model has them,
+// and then every other pair of neighbors tries a swap.
 pub data Settings {
   // The temperatures to start from. Warm-up tunes all but the coldest and the hottest.
   ladder: Ladder,
@@ -135,8 +136,8 @@ internal fn Run.sweep<State: Owned + Copy, Rng: Generator>(edit self, model: Mod
 
   claim if not identical(@progress.ladder, old @progress.ladder) { @progress.can_have_just_tuned() }
 
-  // A chain stays where it was unless its move or a swap is counted as accepted. The last sweep of
-  // warm-up is left out, since it clears the counts.
+  // A chain stays where it was unless its move, a draw or a swap is counted as accepted. The last
+  // sweep of warm-up is left out, since it clears the counts.
   claim if @progress.sweeps != @progress.warm_up { @only_moved_if_accepted(old self) }
 
   // A sample is kept whenever one is due, whatever was rejected, and it's the coldest chain's
@@ -227,8 +228,11 @@ fn Run.move_chains(edit self, model: Model<State, Rng>) fails ModelError {
     }
   }
 
+  draw = model.draw(edit rng)
+
   @rng = rng
   @apply(steps)
+  if take draw is some(fresh) { @offer(fresh) }
 }
 
 // A chain that rested has no step, and nothing is counted for it.
@@ -255,6 +259,23 @@ fn Run.apply(edit self, take steps: List<Step<State>?>) {
     @progress.tally.record_move(chain, step.move, step.accepted is not none)
     if take step.accepted is some(point) { @points[chain] = point }
   }
+}
+
+// Offers a fresh draw to the hottest chain. Its odds are the prior's, so the prior cancels out.
+fn Run.offer(edit self, take draw: Draw<State>) {
+  claim @only_moved_if_accepted(old self)
+
+  :weighed(point) = take draw else {
+    @progress.tally.record_draw(false)
+    return
+  }
+
+  hottest = @points.size - 1
+  temperature = @progress.ladder.temperatures[hottest]
+  log_gain = (point.log_likelihood - @points[hottest].log_likelihood) / temperature
+  is_accepted = happens(acceptance_chance(log_gain), edit @rng)
+  @progress.tally.record_draw(is_accepted)
+  if is_accepted { @points[hottest] = point }
 }
 
 // Even and odd pairs take turns, so a state whose swaps are accepted keeps going the same way along

@@ -25,6 +25,8 @@ internal type Tally {
   pub readonly moves: List<List<Acceptance>>,
   // For each chain but the hottest, its swaps with the next hotter one.
   pub readonly swaps: List<Acceptance>,
+  // The fresh draws that were offered to the hottest chain.
+  pub readonly draws: Acceptance = Acceptance {},
   // For each chain, the leg of the state that's in it now.
   legs: List<Leg>,
   pub readonly round_trips: Size = 0,
@@ -43,12 +45,14 @@ internal fn Tally.new(chains: Size, moves: Size) -> Tally {
   }
 }
 
-// How many of a chain's moves, and of its swaps with either neighbor, have been accepted.
+// How many of a chain's moves and fresh draws, and of its swaps with either neighbor, have been
+// accepted.
 internal spec fn Tally.accepted_by(self, chain: Int) -> Int {
   if chain < 0 or chain >= @moves.size { return 0 }
   with_colder = if chain > 0 { @swaps[chain - 1].accepted } else { 0 }
   with_hotter = if chain < @swaps.size { @swaps[chain].accepted } else { 0 }
-  @moves[chain].sum(count => count.accepted) + with_colder + with_hotter
+  drawn = if chain == @swaps.size { @draws.accepted } else { 0 }
+  @moves[chain].sum(count => count.accepted) + drawn + with_colder + with_hotter
 }
 
 internal fn Tally.record_move(edit self, chain: Size, move: Size, is_accepted: Bool) {
@@ -58,6 +62,16 @@ internal fn Tally.record_move(edit self, chain: Size, move: Size, is_accepted: B
   }
 
   @moves[chain][move].record(is_accepted)
+}
+
+// As with a move, the new state carries on the old one's round trip.
+internal fn Tally.record_draw(edit self, is_accepted: Bool) {
+  claim every chain in 0..@moves.size {
+    added = if is_accepted and chain == @moves.size - 1 { 1 } else { 0 }
+    @accepted_by(chain) == (old self).accepted_by(chain) + added
+  }
+
+  @draws.record(is_accepted)
 }
 
 // Records a swap that was tried between this chain and the next hotter one.

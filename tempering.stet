@@ -87,6 +87,8 @@ pub data Report {
   swaps: List<Acceptance>,
   // How many times a state has gone from the hottest chain to the coldest and back.
   round_trips: Int,
+  // The fresh draws that were offered to the hottest chain.
+  draws: Acceptance,
 }
 
 // The moves are listed by name, in the model's order.
@@ -189,7 +191,8 @@ pub fn Sampler.report(self) -> Report {
     ChainReport { temperature: @run.progress.ladder.temperatures[chain], moves }
   })
 
-  Report { chains, swaps: @run.progress.tally.swaps, round_trips: @run.progress.tally.round_trips }
+  tally = @run.progress.tally
+  Report { chains, swaps: tally.swaps, round_trips: tally.round_trips, draws: tally.draws }
 }
 
 // Returns the whole run as bytes, with its generator and the samples that haven't been taken. It
@@ -202,8 +205,8 @@ pub fn Sampler.checkpoint<State: Copy + Bytes<Anywhere>, Rng: Generator + Bytes<
 }
 
 // Picks up a run where its checkpoint was made. The model has to be the same one. It's refused if
-// it differs in its list of moves or in having a prior, or if it gives another weight, prior or
-// likelihood to a state that a chain is in.
+// it differs in its list of moves or in having a prior or fresh draws, or if it gives another
+// weight, prior or likelihood to a state that a chain is in.
 pub fn Sampler.resume<State: Copy + Bytes<Anywhere>, Rng: Generator + Bytes<Anywhere>>(
   take model: Model<State, Rng>,
   checkpoint: [u8],

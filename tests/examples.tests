@@ -25,6 +25,16 @@ pub const word_moves: List<Move<Word>> = [
   Move { name: "drop", propose: drop_letter, undone_by: "add" },
 ]
 
+fn draw_word(edit rng: random.Rng) -> Word {
+  var word: Word = []
+  while rng.chance(0.8) { word.push(u8(rng.below(4))) }
+  word
+}
+
+pub fn drawn_words() -> Model<Word> {
+  Model<Word>.with_prior(word_prior, word_likelihood, word_moves, draw: draw_word)
+}
+
 pub fn word_sampler(model: Model<Word>, keep_every: Int = 1) -> Sampler<Word> {
   settings = Settings { ladder: Ladder.geometric(8, 100.0), keep_every }
   Sampler<Word>.new(model, List.filled(12, u8(0)), random.new(1), settings)
@@ -52,6 +62,23 @@ pub fn within_prior(face: Int, prior: Faces, likelihood: Faces) -> F64 {
 fn give_up(_face: Int, edit _rng: random.Rng) -> Proposal<Int>? { none }
 
 pub const giving_up = Move<Int> { name: "give up", propose: give_up }
+
+fn roll(edit rng: random.Rng, lowest: Int, highest: Int) -> Int { rng.between(lowest, highest) }
+
+// Its fresh draws are fair among the faces from `lowest` to `highest`.
+pub fn rolled_die(
+  prior: Faces = die_prior,
+  likelihood: Faces = die_likelihood,
+  lowest: Int = 1,
+  highest: Int = 6,
+) -> Model<Int> {
+  Model<Int>.with_prior(
+    on_face(_, prior),
+    within_prior(_, prior, likelihood),
+    [giving_up],
+    draw: roll(_, lowest, highest),
+  )
+}
 
 pub fn die_sampler(model: Model<Int>, chains: Int = 3, keep_every: Int = 1) -> Sampler<Int> {
   ladder = Ladder.geometric(chains, if chains == 1 { 1.0 } else { 8.0 })

@@ -11,9 +11,14 @@ type Table = [Weights; 5]
 data PlainMove { table: Table, frequency: u8, undone_by: Int }
 
 // With a prior, `weights` is the likelihood.
-data PlainModel { weights: Weights, moves: List<PlainMove>, prior: Weights? = none }
+data PlainModel {
+  weights: Weights,
+  moves: List<PlainMove>,
+  prior: Weights? = none,
+  has_draws: Bool = false,
+}
 
-type Kind = one_weight | two_parts
+type Kind = one_weight | two_parts | fresh_draws
 
 fn PlainModel.prior_of(self, state: Int) -> F64 {
   if @prior is some(prior) { F64(prior[state]) } else { 1.0 }
@@ -26,6 +31,10 @@ fn chance_in(table: Table, from: Int, to: Int) -> F64 {
 fn destination(table: Table, from: Int, edit rng: random.Rng) -> Int? {
   rng.weighted(table[from].map(F64))
 }
+
+// This favors no state, unlike the prior, so that some draws have zero prior. The runs must still
+// match.
+fn any_state(edit rng: random.Rng) -> Int { rng.below(5) }
 
 // For each chain, the state in it and the ends of the ladder that this state has been at.
 data Traveler { state: Int, ends: Text }
@@ -88,6 +97,17 @@ fn PlainRun.try_move(edit self, chain: Int) {
   @tries.push((chain, "move {pick}", is_accepted))
 }
 
+fn PlainRun.likelihood(self, state: Int) -> F64 { F64(@model.weights[state]) }
+
+fn PlainRun.try_draw(edit self) {
+  hottest = @travelers.size - 1
+  drawn = any_state(edit @rng)
+  ratio = @likelihood(drawn) / @likelihood(@travelers[hottest].state)
+  is_accepted = @weight(0, drawn) > 0.0 and @rng.float() < ratio.pow(1.0 / @temperatures[hottest])
+  if is_accepted { @travelers[hottest].state = drawn }
+  @tries.push((hottest, "draw", is_accepted))
+}
+
 fn PlainRun.swap_chance(self, cold: Int) -> F64 {
   hot = cold + 1
   (a, b) = (@travelers[cold].state, @travelers[hot].state)
@@ -143,6 +163,7 @@ fn PlainRun.sweep(edit self) {
     if not rests { @try_move(chain) }
   }
 
+  if @model.has_draws { @try_draw() }
   for chain in 0..@travelers.size - 1 {
     if chain % 2 == @sweeps % 2 { @try_swap(chain) }
   }
@@ -189,6 +210,7 @@ fn random_model(seed: Int, kind: Kind) -> PlainModel {
   match kind {
     :one_weight => PlainModel { weights, moves }
     :two_parts => PlainModel { weights, moves, prior: random_weights(edit rng) }
+    :fresh_draws => PlainModel { weights, moves, prior: random_weights(edit rng), has_draws: true }
   }
 }
 
@@ -224,13 +246,16 @@ fn real_model(plain: PlainModel) -> Model<Int> {
   })
 
   prior = plain.prior else return Model<Int>.new(log_weight(_, plain.weights), moves)
-  Model<Int>.with_prior(log_weight(_, prior), log_weight(_, plain.weights), moves)
+  draw: (fn(edit random.Rng) -> Int)? = if plain.has_draws { any_state } else { none }
+  Model<Int>.with_prior(log_weight(_, prior), log_weight(_, plain.weights), moves, draw)
 }
 
 fn expect_same(sampler: Sampler<Int>, plain: PlainRun) {
   report = sampler.report()
   expect sampler.samples() == plain.samples and sampler.kept() == plain.samples.size
   expect report.round_trips == plain.travelers.sum(traveler => max(traveler.ends.count("H") - 1, 0))
+  expect (report.draws.tried, report.draws.accepted)
+    == plain.counts(plain.travelers.size - 1, "draw")
   expect report.swaps.size == plain.travelers.size - 1
   for chain, swaps in report.swaps {
     expect (swaps.tried, swaps.accepted) == plain.counts(chain, "swap")

@@ -1,0 +1,99 @@
+// Fresh draws from the prior, which are offered to the hottest chain.
+import arrays
+import random
+import tempering { Ladder, Model, Sampler, Settings, ZeroWeightStart }
+import ./examples {
+  die_likelihood, die_prior, die_sampler, drawn_words, giving_up, on_face, rolled_die,
+  share_of_short, word_sampler, zero,
+}
+
+test "fresh draws bring the share of short words closer" {
+  set_time_limit(120s)
+  var sampler = word_sampler(drawn_words())
+  sampler.run_until(200_000)
+  expect (share_of_short(sampler.samples()) - 0.903).abs() < 0.01
+}
+
+test "draws alone give each face its share, and one is tried in every sweep, even of rest" {
+  set_time_limit(120s)
+  keep_every = each(1, 2)
+  var sampler = die_sampler(rolled_die(), each(1, 3), keep_every)
+  sampler.run_until(200_000)
+  for face in 1..=4 {
+    share = F64(sampler.samples().count(sample => sample == face)) / 200_000.0
+    expect (share - F64(face) / 10.0).abs() < 0.015
+  }
+
+  report = sampler.report()
+  expect sampler.samples().all(face => 1 <= face <= 4)
+  expect report.draws.tried == 200_000 * keep_every
+  expect report.chains.all(chain => chain.moves["give up"].accepted == 0)
+}
+
+test "a start of zero weight is refused, though a draw could leave it" {
+  settings = Settings { ladder: Ladder.of([1.0]) }
+  expect Sampler<Int>.new(
+    rolled_die(),
+    each(5, 6),
+    random.new(1),
+    settings,
+  ) fails ZeroWeightStart {}
+}
+
+test "a draw of zero weight is tried and rejected" {
+  face = each(5, 6)
+  var sampler = die_sampler(rolled_die(lowest: face, highest: face), each(1, 3))
+  sampler.run_until(200_000)
+  expect sampler.samples().all(sample => sample == 1)
+  expect sampler.report().draws.tried == 200_000 and sampler.report().draws.accepted == 0
+}
+
+test "the first draw of a bad face fails, says which part was bad, and changes nothing" {
+  var prior = die_prior, likelihood = die_likelihood
+  likelihood[3] = each(F64.nan(), F64.infinity())
+  is_prior_bad = each(false, true)
+  if is_prior_bad { prior[3] = likelihood[3] }
+
+  var failed = die_sampler(rolled_die(prior, likelihood), each(1, 3)), stopped = copy failed
+  for _ in 0..2 {
+    if is_prior_bad {
+      expect failed.advance(1000) fails :bad_log_prior(_)
+    } else {
+      expect failed.advance(1000) fails :bad_log_likelihood(_)
+    }
+
+    stopped.advance(failed.sweeps() - stopped.sweeps())
+    expect failed.checkpoint() == stopped.checkpoint()
+    expect stopped.advance(1) fails _
+  }
+}
+
+// A lone chain always accepts a good 4, since no face is likelier.
+test "no bad draw is passed over" (seed: Int) {
+  var likelihood = die_likelihood
+  likelihood[3] = F64.nan()
+  settings = Settings { ladder: Ladder.of([1.0]), warm_up: 0 }
+  var good = Sampler<Int>.new(rolled_die(), 1, random.new(seed), settings)
+  var bad = Sampler<Int>.new(rolled_die(die_prior, likelihood), 1, random.new(seed), settings)
+  good.advance(300)
+  for _ in 0..2 {
+    expect bad.advance(300) fails :bad_log_likelihood(_)
+    expect good.samples().find(4) == bad.sweeps()
+  }
+}
+
+test "a checkpoint with fresh draws is refused by any other form of the same weights" {
+  saved = die_sampler(rolled_die()).checkpoint()
+  expect Sampler<Int>.resume(rolled_die(), saved) succeeds
+
+  undrawn = Model<Int>.with_prior(on_face(_, die_prior), on_face(_, die_likelihood), [giving_up])
+  expect Sampler<Int>.resume(undrawn, saved) fails :different_draws
+  expect Sampler<Int>.resume(rolled_die(), die_sampler(undrawn).checkpoint()) fails :different_draws
+
+  whole = Model<Int>.new(on_face(_, [0.0, 2.0.ln(), 3.0.ln(), 4.0.ln(), zero, zero]), [giving_up])
+  expect Sampler<Int>.resume(whole, saved) fails :different_parts
+
+  shifted =
+    rolled_die(arrays.map(die_prior, x => x + 1.0), arrays.map(die_likelihood, x => x - 1.0))
+  expect Sampler<Int>.resume(shifted, saved) fails :different_weights
+}
