@@ -1,0 +1,78 @@
+import random
+
+const zero = -F64.infinity()
+
+// `log_value` is given the sweep and the step.
+fn after(sweeps: Int, steps: Size, log_value: fn(Int, Int) -> F64?) -> Estimator {
+  var estimator = Estimator.new(steps)
+  for sweep in 0..sweeps { estimator.record_sweep(step => log_value(sweep, step)) }
+  estimator
+}
+
+fn Estimator.evidence(self) -> Evidence { @estimate() else panic("there should be an estimate") }
+
+test "the estimate is the sum of the logs of the means, at any scale" (seed: Int, more: u8) {
+  var rng = random.new(seed)
+  sweeps = 100 + 3 * Int(more)
+  columns = List.filled_by(3, _ => List.filled_by(sweeps, _ => F64(rng.below(5).pow(9))))
+  plain = columns.sum(column => (column.sum() / F64(sweeps)).ln())
+  unscaled = after(sweeps, 3, (sweep, step) => columns[step][sweep].ln()).evidence()
+  expect unscaled.log_value.is_near(plain, 1e-12)
+
+  offset = each(-1e6, 1e6)
+  scaled = after(sweeps, 3, (sweep, step) => columns[step][sweep].ln() + offset).evidence()
+  expect (scaled.log_value - plain - 3.0 * offset).abs() < 1e-8
+  expect (scaled.standard_error - unscaled.standard_error).abs() < 1e-8
+}
+
+test "one number that dwarfs the rest is all of the sum, and leaves a large error" {
+  at = each(0, 500, 999)
+  evidence = after(1000, 1, (sweep, _) => if sweep == at { 1e6 } else { -1e6 }).evidence()
+  expect (evidence.log_value - 1e6 + 1000.0.ln()).abs() < 1e-8
+  expect 0.9 < evidence.standard_error < 1.1
+}
+
+test "a zero lowers a mean, and a number that's left out doesn't" {
+  with_zeros = after(100, 1, (sweep, _) => if sweep < 75 { zero } else { 8.0.ln() }).evidence()
+  expect (with_zeros.log_value - 2.0.ln()).abs() < 1e-12
+
+  with_gaps = after(100, 1, (sweep, _) => if sweep < 75 { none } else { 8.0.ln() }).evidence()
+  expect (with_gaps.log_value - 8.0.ln()).abs() < 1e-12 and with_gaps.standard_error == 0.0
+}
+
+test "an estimate takes 100 sweeps, and a number above zero for every step" {
+  expect after(each(0, 1, 99), 2, (_, _) => 0.0).estimate() is none
+  expect after(100, 2, (_, _) => 0.0).estimate() == Evidence { log_value: 0.0, standard_error: 0.0 }
+
+  nothing = each<F64?>(none, zero)
+  var estimator = after(500, 2, (_, step) => if step == 0 { 0.0 } else { nothing })
+  expect estimator.estimate() is none
+  estimator.record_sweep(_ => -1e6)
+  expect estimator.estimate() is not none
+}
+
+// Numbers that are uniform from 0 to 1 have a variance of a third of their mean squared.
+test "the error allows for sweeps that repeat, and for steps that move together" {
+  set_time_limit(120s)
+  (repeats, steps) = each((1, 1), (10, 1), (1, 4), (10, 4))
+  sweeps = each(4096, 7000)
+  var rng = random.new(1), squares = 0.0
+  for _ in 0..100 {
+    logs = List.filled_by(sweeps.ceil_div(repeats), _ => rng.float().ln())
+    evidence = after(sweeps, steps, (sweep, _) => logs[sweep / repeats]).evidence()
+    squares += evidence.standard_error.powi(2)
+  }
+
+  true_error = F64(steps) * (F64(repeats) / F64(3 * sweeps)).sqrt()
+  expect 0.94 < (squares / 100.0).sqrt() / true_error < 1.06
+}
+
+test "the batches stay few and even, and hold every sweep" {
+  var estimator = Estimator.new(2)
+  for sweeps in 1..=5000 {
+    estimator.record_sweep(_ => 0.0)
+    full = estimator.full
+    expect min(sweeps, 16) <= full.size < 32 and full.all(batch => batch == full[0])
+    expect (full + [estimator.filling]).sum(batch => batch.means[1].multiple) == F64(sweeps)
+  }
+}
