@@ -35,7 +35,6 @@ data Header {
   log_likelihoods: List<F64>,
   // This is none for a model with a single log weight.
   log_priors: List<F64>? = none,
-  has_draws: Bool = false,
 }
 
 Header is Bytes { log_likelihoods as "log_weights" }
@@ -72,7 +71,6 @@ internal fn encode<State: Owned + Copy + Bytes<Anywhere>, Rng: Generator + Bytes
     progress: run.progress,
     log_likelihoods: run.points.map(point => point.log_likelihood),
     log_priors: if model.has_prior() { run.points.map(point => point.log_prior) } else { none },
-    has_draws: model.has_draws(),
   })
 
   bytes.encode_deep_to(run.rng, edit saved)
@@ -102,7 +100,7 @@ internal fn decode<State: Owned + Bytes<Anywhere>, Rng: Generator + Bytes<Anywhe
 
   if header.moves != saved_moves(model) { fail :different_moves }
   if model.has_prior() != (header.log_priors is not none) { fail :different_parts }
-  if model.has_draws() != header.has_draws { fail :different_draws }
+  if model.has_draws() != (header.progress.estimator is not none) { fail :different_draws }
   points = weigh_all(model, states) else fail :different_weights
   if points.map(point => point.log_likelihood) != header.log_likelihoods { fail :different_weights }
   if header.log_priors is some(log_priors) and points.map(point => point.log_prior) != log_priors {

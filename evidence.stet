@@ -54,10 +54,14 @@ fn Batch.plus(self, other: Batch) -> Batch {
 }
 
 internal type Estimator {
+  pub readonly sweeps: Size = 0,
   // These all have the same number of sweeps.
   full: List<Batch> = [],
   filling: Batch,
 }
+  // Each sweep is in just one batch.
+  claim @sweeps == @filling.sweeps + @full.sum(batch => batch.sweeps)
+
   // Its memory doesn't grow with the run.
   claim @full.size < most_batches
   claim every batch in @full { batch.means.size == @filling.means.size }
@@ -66,9 +70,12 @@ pub Estimator is Bytes
 
 internal fn Estimator.new(steps: Size) -> Estimator { Estimator { filling: Batch.new(steps) } }
 
+internal fn Estimator.steps(self) -> Size { @filling.means.size }
+
 // `log_value` gives the log of the sweep's number for each step, or none to leave it out of that
 // step's mean.
 internal fn Estimator.record_sweep(edit self, log_value: fn(Size) -> F64?) {
+  @sweeps += 1
   @filling.sweeps += 1
   for step, edit mean in @filling.means { mean = mean.plus(Mean.of(log_value(step))) }
   if @full.first() is some(first) and @filling.sweeps < first.sweeps { return }
@@ -83,9 +90,9 @@ fn join_pairs(batches: [Batch]) -> List<Batch> {
 
 // Returns none until there are enough sweeps, and every step has had a number above zero.
 internal fn Estimator.estimate(self) -> Evidence? {
+  if @sweeps < fewest_sweeps { return none }
   var whole = copy @filling
   for batch in @full { whole = whole.plus(batch) }
-  if whole.sweeps < fewest_sweeps { return none }
   if whole.means.any(mean => mean.log_largest == -F64.infinity()) { return none }
 
   Evidence {

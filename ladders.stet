@@ -43,3 +43,8 @@ pub fn Ladder.geometric(chains: Int, hottest: F64) -> Ladder fails BadLadder {
   gaps = chains - 1
   Ladder.of(List.filled_by(gaps, i => hottest.pow(F64(i) / F64(gaps))) + [hottest])
 }
+
+// How much larger this chain's power 1 / T is than the next hotter one's.
+internal fn Ladder.gap_above(self, colder: Size) -> F64 {
+  1.0 / @temperatures[colder] - 1.0 / @temperatures[colder + 1]
+}

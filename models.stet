@@ -84,6 +84,15 @@ internal data Step<State: Owned> { move: Size, accepted: Point<State>? }
 // A fresh draw from the prior, which no chain has been offered yet.
 internal type Draw<State: Owned> = zero_prior | zero_likelihood | weighed(Point<State>)
 
+// Returns none for a draw of zero prior, which has no likelihood.
+internal fn Draw.log_likelihood(self) -> F64? {
+  match self {
+    :zero_prior => none
+    :zero_likelihood => -F64.infinity()
+    :weighed(point) => point.log_likelihood
+  }
+}
+
 // `log_weight` returns the natural log of a state's weight, or minus infinity for a weight of zero.
 // The weights needn't add up to 1.
 pub fn Model.new(
@@ -117,7 +126,7 @@ pub fn Model.new(
 // called on a state whose log prior is finite.
 //
 // `draw` returns an independent state from the prior. If it's given, every sweep offers one to the
-// hottest chain.
+// hottest chain, and the report gives the evidence.
 pub fn Model.with_prior(
   take log_prior: fn(State) -> F64,
   take log_likelihood: fn(State) -> F64,

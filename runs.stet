@@ -1,5 +1,6 @@
 // A run: the chains, and everything else that changes from one sweep to the next.
 import bytes { Bytes }
+import ./evidence { Estimator }
 import ./generators { Generator, happens }
 import ./ladders { Ladder }
 import ./models { Draw, Model, ModelError, Point, Step, acceptance_chance }
@@ -40,9 +41,17 @@ internal type Progress {
   pub readonly sweeps: Size = 0,
   pub readonly tally: Tally,
   round: Round,
+  // This is none for a model without fresh draws.
+  pub readonly estimator: Estimator? = none,
 }
   claim @tally.moves.size == @ladder.temperatures.size
   claim @round.rejections.size == @ladder.temperatures.size - 1
+
+  // The evidence counts each sweep after warm-up once, and no other.
+  claim if @estimator is some(estimator) {
+    estimator.sweeps == max(@sweeps - @warm_up, 0)
+      and estimator.steps() == @ladder.temperatures.size
+  }
 
 pub Progress is Bytes
 
@@ -101,6 +110,7 @@ internal fn Run.new<State: Owned + Copy, Rng: Generator>(
     ladder: settings.ladder,
     tally: Tally.new(chains, model.moves.size),
     round: Round.new(chains - 1),
+    estimator: if model.has_draws() { Estimator.new(chains) } else { none },
   }
 
   Run { progress, points: List.filled(chains, start), rng }
@@ -148,11 +158,11 @@ internal fn Run.sweep<State: Owned + Copy, Rng: Generator>(edit self, model: Mod
     identical(@samples, old @samples)
   }
 
-  @move_chains(model)
+  drawn_log_likelihood = @move_chains(model)
   @swap_neighbors()
 
   kept_before = @progress.kept()
-  @progress.end_sweep(@points, model.moves.size)
+  @progress.end_sweep(@points, drawn_log_likelihood, model.moves.size)
   if @progress.kept() > kept_before { @samples.push(@points[0].state) }
 }
 
@@ -208,8 +218,9 @@ internal spec fn Run.samples_due<State: Owned + Copy, Rng: Generator>(
   }
 }
 
-// The user's functions all run before anything is changed, so a failure leaves no half-made sweep.
-fn Run.move_chains(edit self, model: Model<State, Rng>) fails ModelError {
+// Tries the moves and any fresh draw, and returns that draw's log likelihood if it has one. The
+// user's functions all run before anything is changed, so a failure leaves no half-made sweep.
+fn Run.move_chains(edit self, model: Model<State, Rng>) -> F64? fails ModelError {
   claim if model.gives_weight_to_all(old @points) { model.gives_weight_to_all(@points) }
   claim @only_moved_if_accepted(old self)
   claim if fails { identical(self, old self) }
@@ -229,10 +240,12 @@ fn Run.move_chains(edit self, model: Model<State, Rng>) fails ModelError {
   }
 
   draw = model.draw(edit rng)
+  drawn_log_likelihood = draw?.log_likelihood()
 
   @rng = rng
   @apply(steps)
   if take draw is some(fresh) { @offer(fresh) }
+  drawn_log_likelihood
 }
 
 // A chain that rested has no step, and nothing is counted for it.
@@ -294,14 +307,26 @@ fn Run.swap_neighbors(edit self) {
   }
 }
 
-// Counts a sweep that left the chains at these points, and during warm-up, learns from it.
-fn Progress.end_sweep<State: Owned>(edit self, points: [Point<State>], moves: Size) {
+// Counts a sweep that left the chains at these points. It goes toward tuning during warm-up, and
+// toward any evidence after that.
+fn Progress.end_sweep<State: Owned>(
+  edit self,
+  points: [Point<State>],
+  drawn_log_likelihood: F64?,
+  moves: Size,
+) {
   claim if @sweeps != @warm_up { identical(@tally, old @tally) }
   claim @ladder.temperatures.last() == (old @ladder).temperatures.last()
   claim if not identical(@ladder, old @ladder) { @can_have_just_tuned() }
 
   @sweeps += 1
-  if @sweeps > @warm_up { return }
+  if @sweeps > @warm_up {
+    if edit @estimator is some(estimator) {
+      estimator.record_sweep(chain => log_step_to(chain, @ladder, points, drawn_log_likelihood))
+    }
+
+    return
+  }
 
   @round.record_sweep(colder => swap_chance(@ladder, points, colder))
   if ends_round(@sweeps, @warm_up) {
@@ -312,10 +337,26 @@ fn Progress.end_sweep<State: Owned>(edit self, points: [Point<State>], moves: Si
   if @sweeps == @warm_up { @tally = Tally.new(@tally.moves.size, moves) }
 }
 
+// The log of this sweep's number for the evidence's step to a chain. That's how much more the chain
+// weighs a state from its hotter neighbor than the neighbor does. The hottest chain's step is from
+// the prior, so its state is the fresh draw.
+fn log_step_to<State: Owned>(
+  chain: Size,
+  ladder: Ladder,
+  points: [Point<State>],
+  drawn_log_likelihood: F64?,
+) -> F64? {
+  if chain == points.size - 1 {
+    return (try drawn_log_likelihood) / ladder.temperatures[chain]
+  }
+
+  ladder.gap_above(chain) * points[chain + 1].log_likelihood
+}
+
 // The chance of accepting a swap between this chain and the next hotter one. They have the same
 // prior, so it cancels out.
 fn swap_chance<State: Owned>(ladder: Ladder, points: [Point<State>], colder: Size) -> F64 {
-  gap = 1.0 / ladder.temperatures[colder] - 1.0 / ladder.temperatures[colder + 1]
+  gap = ladder.gap_above(colder)
 
   // Multiplying first can't give NaN, as a gap that rounds to 0 times a difference that overflows
   // would.

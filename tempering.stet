@@ -12,6 +12,7 @@ pub module
 import bytes { Anywhere, Bytes }
 import random
 import ./checkpoints
+import ./evidence
 import ./generators
 import ./ladders
 import ./models
@@ -29,6 +30,7 @@ pub type BadLadder = ladders.BadLadder
 pub type Interval = runs.Interval
 pub type Settings = runs.Settings
 pub type Acceptance = tallies.Acceptance
+pub type Evidence = evidence.Evidence
 pub type CheckpointError = checkpoints.CheckpointError
 
 // A run in progress. A copy of it goes on to do exactly what the original does.
@@ -89,6 +91,9 @@ pub data Report {
   round_trips: Int,
   // The fresh draws that were offered to the hottest chain.
   draws: Acceptance,
+  // This is none without fresh draws, until 100 sweeps have followed warm-up, and until one of
+  // their draws has had weight.
+  evidence: Evidence?,
 }
 
 // The moves are listed by name, in the model's order.
@@ -192,7 +197,13 @@ pub fn Sampler.report(self) -> Report {
   })
 
   tally = @run.progress.tally
-  Report { chains, swaps: tally.swaps, round_trips: tally.round_trips, draws: tally.draws }
+  Report {
+    chains,
+    swaps: tally.swaps,
+    round_trips: tally.round_trips,
+    draws: tally.draws,
+    evidence: @run.progress.estimator?.estimate(),
+  }
 }
 
 // Returns the whole run as bytes, with its generator and the samples that haven't been taken. It

@@ -84,6 +84,7 @@ test "an older checkpoint that keeps every sweep goes on as it would have" {
   expect checksum(sampler.samples()) == 2148228612 and sampler.report().round_trips == 135
   expect sampler.ladder().temperatures == [1.0, 6.462839077875986, 40.0]
   expect counts(sampler) == [(318, 1000), (643, 1000), (868, 1000), (255, 500), (232, 500)]
+  expect sampler.report().evidence is none and sampler.report().draws.tried == 0
 }
 
 test "an older checkpoint that keeps every tenth sweep goes on as it would have" {
@@ -91,4 +92,5 @@ test "an older checkpoint that keeps every tenth sweep goes on as it would have"
   expect checksum(sampler.samples()) == 63282367 and sampler.report().round_trips == 1189
   expect sampler.ladder().temperatures == [1.0, 6.821205260948466, 40.0]
   expect counts(sampler) == [(2999, 9097), (5699, 9112), (8070, 9150), (2274, 5000), (2295, 5000)]
+  expect sampler.report().evidence is none and sampler.report().draws.tried == 0
 }

@@ -7,11 +7,12 @@ import ./examples {
   share_of_short, word_sampler, zero,
 }
 
-test "fresh draws bring the share of short words closer" {
+test "fresh draws bring the share of short words closer, and give their evidence" {
   set_time_limit(120s)
   var sampler = word_sampler(drawn_words())
   sampler.run_until(200_000)
   expect (share_of_short(sampler.samples()) - 0.903).abs() < 0.01
+  expect sampler.report().evidence is some(evidence) and (evidence.log_value + 1.917).abs() < 0.02
 }
 
 test "draws alone give each face its share, and one is tried in every sweep, even of rest" {
@@ -27,6 +28,7 @@ test "draws alone give each face its share, and one is tried in every sweep, eve
   report = sampler.report()
   expect sampler.samples().all(face => 1 <= face <= 4)
   expect report.draws.tried == 200_000 * keep_every
+  expect report.evidence is some(evidence) and (evidence.log_value - 2.0.ln()).abs() < 0.015
   expect report.chains.all(chain => chain.moves["give up"].accepted == 0)
 }
 
@@ -40,12 +42,13 @@ test "a start of zero weight is refused, though a draw could leave it" {
   ) fails ZeroWeightStart {}
 }
 
-test "a draw of zero weight is tried and rejected" {
+test "a draw of zero weight is tried and rejected, and gives no evidence" {
   face = each(5, 6)
   var sampler = die_sampler(rolled_die(lowest: face, highest: face), each(1, 3))
   sampler.run_until(200_000)
   expect sampler.samples().all(sample => sample == 1)
   expect sampler.report().draws.tried == 200_000 and sampler.report().draws.accepted == 0
+  expect sampler.report().evidence is none
 }
 
 test "the first draw of a bad face fails, says which part was bad, and changes nothing" {

@@ -51,6 +51,9 @@ data PlainRun {
   tries: List<(Int, Text, Bool)> = [],
   // For each sweep at the present temperatures, each pair's chance of rejecting a swap.
   rejections: List<List<F64>> = [],
+  // Since warm-up ended, each fresh draw, and the chains' states at the end of each sweep.
+  drawn: List<Int> = [],
+  history: List<List<Int>> = [],
 }
 
 fn PlainRun.new(model: PlainModel, seed: Int, settings: Settings) -> PlainRun {
@@ -106,6 +109,7 @@ fn PlainRun.try_draw(edit self) {
   is_accepted = @weight(0, drawn) > 0.0 and @rng.float() < ratio.pow(1.0 / @temperatures[hottest])
   if is_accepted { @travelers[hottest].state = drawn }
   @tries.push((hottest, "draw", is_accepted))
+  if @sweeps >= @settings.warm_up { @drawn.push(drawn) }
 }
 
 fn PlainRun.swap_chance(self, cold: Int) -> F64 {
@@ -175,9 +179,26 @@ fn PlainRun.sweep(edit self) {
 
   since_warm_up = @sweeps - @settings.warm_up
   if since_warm_up == 0 { @start_counting() }
+  if since_warm_up > 0 { @history.push(@travelers.map(traveler => traveler.state)) }
   if since_warm_up > 0 and since_warm_up % @settings.keep_every == 0 {
     @samples.push(@travelers[0].state)
   }
+}
+
+fn PlainRun.mean_likelihood(self, states: [Int], power: F64) -> F64 {
+  states.sum(state => @likelihood(state).pow(power)) / F64(states.size)
+}
+
+fn PlainRun.evidence(self) -> F64? {
+  if @history.size < 100 or @drawn.all(state => @weight(0, state) == 0.0) { return none }
+  powers = @temperatures.map(temperature => 1.0 / temperature)
+  allowed = @drawn.filter(state => @model.prior_of(state) > 0.0)
+  var product = @mean_likelihood(allowed, powers[powers.size - 1])
+  for chain in 1..powers.size {
+    product *= @mean_likelihood(@history.map(row => row[chain]), powers[chain - 1] - powers[chain])
+  }
+
+  product
 }
 
 fn PlainRun.counts(self, chain: Int, what: Str) -> (Int, Int) {
@@ -259,6 +280,12 @@ fn expect_same(sampler: Sampler<Int>, plain: PlainRun) {
   expect report.swaps.size == plain.travelers.size - 1
   for chain, swaps in report.swaps {
     expect (swaps.tried, swaps.accepted) == plain.counts(chain, "swap")
+  }
+
+  if plain.evidence() is some(expected) {
+    expect report.evidence is some(evidence) and (evidence.log_value - expected.ln()).abs() < 1e-9
+  } else {
+    expect report.evidence is none
   }
 
   expect report.chains.size == plain.travelers.size

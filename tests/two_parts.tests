@@ -12,6 +12,7 @@ test "a prior that isn't flattened keeps the hot chains near the short words" {
   var sampler = word_sampler(Model<Word>.with_prior(word_prior, word_likelihood, word_moves))
   sampler.run_until(200_000)
   expect (share_of_short(sampler.samples()) - 0.903).abs() < 0.03
+  expect sampler.report().evidence is none
 }
 
 fn die(prior: Faces, likelihood: Faces, move: Move<Int> = giving_up) -> Model<Int> {
