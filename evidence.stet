@@ -48,7 +48,14 @@ data Batch { sweeps: Size = 0, means: List<Mean> }
 
 fn Batch.new(steps: Size) -> Batch { Batch { means: List.filled(steps, Mean {}) } }
 
+spec fn Batch.count_of(self, step: Int) -> Int { @means.get(step)?.count else 0 }
+
 fn Batch.plus(self, other: Batch) -> Batch {
+  claim result.sweeps == @sweeps + other.sweeps and result.means.size == @means.size
+  claim every step in 0..@means.size {
+    result.count_of(step) == @count_of(step) + other.count_of(step)
+  }
+
   means = List.filled_by(@means.size, step => @means[step].plus(other.means[step]))
   Batch { sweeps: @sweeps + other.sweeps, means }
 }
@@ -72,20 +79,48 @@ internal fn Estimator.new(steps: Size) -> Estimator { Estimator { filling: Batch
 
 internal fn Estimator.steps(self) -> Size { @filling.means.size }
 
+// How many numbers are in this step's mean.
+internal spec fn Estimator.count_of(self, step: Int) -> Int {
+  @filling.count_of(step) + @full.sum(batch => batch.count_of(step))
+}
+
 // `log_value` gives the log of the sweep's number for each step, or none to leave it out of that
 // step's mean.
-internal fn Estimator.record_sweep(edit self, log_value: fn(Size) -> F64?) {
+internal fn Estimator.record_sweep(edit self, log_value: pure fn(Size) -> F64?) {
+  claim @sweeps == old @sweeps + 1 and @steps() == (old self).steps()
+  claim every step in 0..@steps() {
+    @count_of(step) == (old self).count_of(step) + if log_value(step) is none { 0 } else { 1 }
+  }
+
   @sweeps += 1
   @filling.sweeps += 1
   for step, edit mean in @filling.means { mean = mean.plus(Mean.of(log_value(step))) }
   if @full.first() is some(first) and @filling.sweeps < first.sweeps { return }
 
   @full.push(replace(edit @filling, Batch.new(@filling.means.size)))
-  if @full.size == most_batches { @full = join_pairs(@full) }
+  if @full.size == most_batches { @full = join_pairs(@full, @filling.means.size) }
 }
 
-fn join_pairs(batches: [Batch]) -> List<Batch> {
-  List.filled_by(batches.size / 2, pair => batches[2 * pair].plus(batches[2 * pair + 1]))
+fn join_pairs(batches: [Batch], steps: Size) -> List<Batch> {
+  proved require batches.size % 2 == 0 and every batch in batches { batch.means.size == steps }
+  claim result.size == batches.size / 2 and every batch in result { batch.means.size == steps }
+  claim hold_as_much(result, batches, steps)
+
+  var joined = List<Batch>()
+  for pair in 0..batches.size / 2 {
+    invariant hold_as_much(joined, batches[..2 * pair], steps)
+
+    joined.push(batches[2 * pair].plus(batches[2 * pair + 1]))
+  }
+
+  joined
+}
+
+spec fn hold_as_much(some_batches: [Batch], others: [Batch], steps: Int) -> Bool {
+  some_batches.sum(batch => batch.sweeps) == others.sum(batch => batch.sweeps)
+    and every step in 0..steps {
+      some_batches.sum(batch => batch.count_of(step)) == others.sum(batch => batch.count_of(step))
+    }
 }
 
 // Returns none until there are enough sweeps, and every step has had a number above zero.

@@ -3,7 +3,7 @@ import random
 const zero = -F64.infinity()
 
 // `log_value` is given the sweep and the step.
-fn after(sweeps: Int, steps: Size, log_value: fn(Int, Int) -> F64?) -> Estimator {
+fn after(sweeps: Int, steps: Size, log_value: pure fn(Int, Int) -> F64?) -> Estimator {
   var estimator = Estimator.new(steps)
   for sweep in 0..sweeps { estimator.record_sweep(step => log_value(sweep, step)) }
   estimator

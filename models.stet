@@ -177,7 +177,7 @@ fn Model.weigh_prior(self, state: State) -> F64? fails ModelError {
 // user's likelihood.
 fn Model.weigh_likelihood(self, take state: State, log_prior: F64) -> Point<State>?
     fails ModelError {
-  proved require log_prior.is_finite()
+  proved require log_prior.is_finite() and identical(log_prior, @log_prior(state))
 
   log_likelihood = @log_likelihood(state)
   if log_likelihood.is_finite() { return Point { state, log_prior, log_likelihood } }
@@ -208,7 +208,7 @@ internal spec fn Model.gives_weight_to_all(self, points: [Point<State>]) -> Bool
 }
 
 internal spec fn Model.agrees_with(self, point: Point<State>) -> Bool {
-  @log_prior(point.state) == point.log_prior
+  (not @has_prior() or @log_prior(point.state) == point.log_prior)
     and @log_likelihood(point.state) == point.log_likelihood
 }
 
@@ -250,16 +250,9 @@ fn Model.judge(
     succeeds == @can_enter((old proposal).state)
   }
 
-  log_odds = proposal.log_odds() else {
-    // There may be no way to work out the odds of a state that can't be entered.
-    has_zero_weight = (@weigh(take proposal.state) is none) catch _ { false }
-    if has_zero_weight { return none }
-    fail :bad_odds(@moves[move].name)
-  }
+  (candidate, log_odds) = try @weigh_proposal(move, proposal)
 
-  candidate = try @weigh(take proposal.state)
-
-  // The odds belong to the move and not to the target, so they aren't flattened.
+  // The odds belong to the move and not to the target, so like the prior, they aren't flattened.
   log_gain = (candidate.log_prior - current.log_prior)
     + (candidate.log_likelihood - current.log_likelihood) / temperature
 
@@ -267,10 +260,27 @@ fn Model.judge(
   if happens(acceptance_chance(log_ratio), edit rng) { candidate } else { none }
 }
 
+// Returns where a proposal leads and its log odds, or none if it has zero weight.
+fn Model.weigh_proposal(self, move: Size, take proposal: Proposal<State>) -> (Point<State>, F64)?
+    fails ModelError {
+  claim Model.weigh_likelihood.calls.size <= 1
+
+  log_odds = proposal.log_odds() else {
+    // There may be no way to work out the odds of a state that can't be entered. On any other, the
+    // move is named, even if the weight is bad too.
+    has_zero_weight = (@weigh(take proposal.state) is none) catch _ { false }
+    if has_zero_weight { return none }
+    fail :bad_odds(@moves[move].name)
+  }
+
+  (try @weigh(take proposal.state), log_odds)
+}
+
 // Returns none if the model has no fresh draws.
 internal fn Model.draw(self, edit rng: Rng) -> Draw<State>? fails ModelError {
   claim if succeeds { (result is not none) == @has_draws() }
   claim if succeeds and result is some(:weighed(point)) { @gives_weight_to(point) }
+  claim Model.weigh_likelihood.calls.size <= 1
 
   draw = try @prior?.draw
   state = draw(edit rng)

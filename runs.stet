@@ -62,6 +62,8 @@ internal fn Progress.kept(self) -> Int {
   if @is_warming_up() { 0 } else { (@sweeps - @warm_up) / @keep_every }
 }
 
+internal spec fn Progress.since_warm_up(self) -> Int { @sweeps - @warm_up }
+
 // Whether this sweep, counting from 1, is one that gives a sample.
 spec fn Progress.gives_sample(self, sweep: Int) -> Bool {
   sweep > @warm_up and (sweep - @warm_up) % @keep_every == 0
@@ -315,9 +317,21 @@ fn Progress.end_sweep<State: Owned>(
   drawn_log_likelihood: F64?,
   moves: Size,
 ) {
+  proved require points.size == @ladder.temperatures.size
   claim if @sweeps != @warm_up { identical(@tally, old @tally) }
   claim @ladder.temperatures.last() == (old @ladder).temperatures.last()
   claim if not identical(@ladder, old @ladder) { @can_have_just_tuned() }
+
+  // A sweep after warm-up adds one number to each of the evidence's means, but for a draw of zero
+  // prior. A sweep of warm-up adds none.
+  claim (@estimator is none) == (old @estimator is none)
+  claim if @estimator is some(now) and old @estimator is some(before) {
+    every step in 0..points.size {
+      is_left_out =
+        @sweeps <= @warm_up or (step == points.size - 1 and drawn_log_likelihood is none)
+      now.count_of(step) == before.count_of(step) + if is_left_out { 0 } else { 1 }
+    }
+  }
 
   @sweeps += 1
   if @sweeps > @warm_up {

@@ -39,6 +39,7 @@ pub type Sampler<State: Owned + Copy, Rng: Generator = random.Rng> {
   internal readonly run: Run<State, Rng>,
 }
   claim every counts in @run.progress.tally.moves { counts.size == @model.moves.size }
+  claim (@run.progress.estimator is not none) == @model.has_draws()
 
   // No chain is ever in a state of zero weight. This isn't a claim about every value of the type,
   // since it calls the user's log weight, which their program would then have to prove safe.
@@ -187,6 +188,10 @@ pub fn Sampler.is_warming_up(self) -> Bool { @run.progress.is_warming_up() }
 pub fn Sampler.ladder(self) -> Ladder { @run.progress.ladder }
 
 pub fn Sampler.report(self) -> Report {
+  claim if result.evidence is not none {
+    @model.has_draws() and @run.progress.since_warm_up() >= 100
+  }
+
   chains = List.filled_by(@run.points.size, chain => {
     var moves = Map<Text, Acceptance>()
     for position, move in @model.moves {
