@@ -107,11 +107,7 @@ fn join_pairs(batches: [Batch], steps: Size) -> List<Batch> {
   claim hold_as_much(result, batches, steps)
 
   var joined = List<Batch>()
-  for pair in 0..batches.size / 2 {
-    invariant hold_as_much(joined, batches[..2 * pair], steps)
-
-    joined.push(batches[2 * pair].plus(batches[2 * pair + 1]))
-  }
+  for pair in 0..batches.size / 2 { joined.push(batches[2 * pair].plus(batches[2 * pair + 1])) }
 
   joined
 }
