@@ -53,6 +53,11 @@ pub const die_likelihood: Faces = [0.0, 2.0.ln(), 3.0.ln(), 4.0.ln(), zero, 0.0]
 
 pub fn on_face(face: Int, part: Faces) -> F64 { part[face - 1] }
 
+pub fn shifted(take part: Faces, amount: F64) -> Faces {
+  for edit value in part { value += amount }
+  part
+}
+
 // A likelihood that mustn't be called unless the log prior is finite.
 pub fn within_prior(face: Int, prior: Faces, likelihood: Faces) -> F64 {
   if not on_face(face, prior).is_finite() { panic("the likelihood was called on {face}") }

@@ -1,10 +1,9 @@
 // Fresh draws from the prior, which are offered to the hottest chain.
-import arrays
 import random
 import tempering { Ladder, Model, Sampler, Settings, ZeroWeightStart }
 import ./examples {
   die_likelihood, die_prior, die_sampler, drawn_words, giving_up, on_face, rolled_die,
-  share_of_short, word_sampler, zero,
+  share_of_short, shifted, word_sampler, zero,
 }
 
 test "fresh draws bring the share of short words closer, and give their evidence" {
@@ -96,7 +95,6 @@ test "a checkpoint with fresh draws is refused by any other form of the same wei
   whole = Model<Int>.new(on_face(_, [0.0, 2.0.ln(), 3.0.ln(), 4.0.ln(), zero, zero]), [giving_up])
   expect Sampler<Int>.resume(whole, saved) fails :different_parts
 
-  shifted =
-    rolled_die(arrays.map(die_prior, x => x + 1.0), arrays.map(die_likelihood, x => x - 1.0))
-  expect Sampler<Int>.resume(shifted, saved) fails :different_weights
+  other = rolled_die(shifted(die_prior, 1.0), shifted(die_likelihood, -1.0))
+  expect Sampler<Int>.resume(other, saved) fails :different_weights
 }

@@ -1,9 +1,8 @@
 // Models with a prior and a likelihood, and no fresh draws.
-import arrays
 import random
 import tempering { Ladder, Model, ModelError, Move, Proposal, Sampler, Settings, ZeroWeightStart }
 import ./examples {
-  Faces, Word, die_likelihood, die_prior, die_sampler, giving_up, on_face, share_of_short,
+  Faces, Word, die_likelihood, die_prior, die_sampler, giving_up, on_face, share_of_short, shifted,
   within_prior, word_likelihood, word_moves, word_prior, word_sampler, zero,
 }
 
@@ -60,7 +59,7 @@ test "a checkpoint is refused if either part has changed, even if their product 
   expect Sampler<Int>.resume(die(die_prior, die_likelihood), saved) succeeds
 
   (more, less) = each((1.0, 0.0), (0.0, 1.0), (1.0, 1.0))
-  other = die(arrays.map(die_prior, x => x + more), arrays.map(die_likelihood, x => x - less))
+  other = die(shifted(die_prior, more), shifted(die_likelihood, -less))
   expect Sampler<Int>.resume(other, saved) fails :different_weights
 }
 
