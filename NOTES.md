@@ -1,7 +1,11 @@
 # Notes
 
 ## Open questions about the spec
-None.
+**Should a warm-up that has ended be able to start again?** The ticket on longer warm-ups doesn't say.
+It would change temperatures after warm-up, against rule 5, and would drop the samples and evidence so
+far or leave them inside warm-up, against rules 5, 8 and 9. So it's refused from the moment that
+warm-up's last sweep is made, even if no sample has been kept yet. Someone who only sees uneven rates
+after that needs a copy or a checkpoint from before.
 
 ## Rules that must always hold
 1. In the long run, each state turns up in my samples in proportion to its weight, however often I keep
@@ -22,6 +26,11 @@ None.
 - Every chain starts in the one state that the user gives. A start of zero weight is refused.
 - The last quarter of warm-up doesn't tune, so that the chains settle at their final temperatures. A
   warm-up of 20 sweeps or fewer doesn't tune at all.
+- A warm-up that's still going can be lengthened, any number of times. That changes its length and
+  nothing else. Tuning then follows the new length's schedule, and doesn't make up for adjustments
+  that would have come earlier. Each uses every sweep since the one before, even if that's just one.
+- Asking for the present length of warm-up succeeds, and a shorter one fails as shorter, even after
+  warm-up has ended.
 - Tuning never gives the starting ladder back, even if that was the better one.
 - If tuning would make two temperatures equal by rounding, that round leaves the ladder as it was.
 - With an even `keep_every`, chains rest during warm-up too. Each rests independently of the others,
