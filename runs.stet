@@ -30,9 +30,20 @@ pub data Settings {
   keep_every: Interval = 1,
 }
 
+pub type WarmUpError = shorter | already_ended
+
+WarmUpError is Shown {
+  fn text(self) -> Text {
+    match self {
+      :shorter => "the new warm-up is shorter than the one that the run has"
+      :already_ended => "warm-up has already ended, so the run's temperatures are final"
+    }
+  }
+}
+
 // The part of a run that holds none of the user's types.
 internal type Progress {
-  warm_up: Size,
+  pub readonly warm_up: Size,
   keep_every: Interval,
   // This is saved, and not worked out from keep_every, since a checkpoint from the first version
   // has to go on without rests.
@@ -131,6 +142,19 @@ internal fn Run.of_parts(
 }
 
 internal fn Run.take_samples(edit self) -> List<State> { replace(edit @samples, []) }
+
+// Only the length has to change, since each sweep works out the schedule of tuning from it, and the
+// round goes on measuring to the end of warm-up.
+internal fn Run.lengthen_warm_up(edit self, total: Size) fails WarmUpError {
+  if total < @progress.warm_up { fail :shorter }
+  if total > @progress.warm_up and not @progress.is_warming_up() { fail :already_ended }
+  @progress.warm_up = total
+}
+
+internal spec fn Run.differs_only_in_warm_up(self, before: Run<State, Rng>) -> Bool {
+  progress = Progress { ..before.progress, warm_up: @progress.warm_up }
+  identical(self, Run { ..before, progress })
+}
 
 internal fn Run.sweep<State: Owned + Copy, Rng: Generator>(edit self, model: Model<State, Rng>)
     fails ModelError {
@@ -342,6 +366,7 @@ fn Progress.end_sweep<State: Owned>(
     return
   }
 
+  // The last quarter is measured too, since a lengthened warm-up will tune on it.
   @round.record_sweep(colder => swap_chance(@ladder, points, colder))
   if ends_round(@sweeps, @warm_up) {
     @ladder = rebalance(@ladder, @round.rejection_rates())

@@ -29,6 +29,7 @@ pub type Ladder = ladders.Ladder
 pub type BadLadder = ladders.BadLadder
 pub type Interval = runs.Interval
 pub type Settings = runs.Settings
+pub type WarmUpError = runs.WarmUpError
 pub type Acceptance = tallies.Acceptance
 pub type Evidence = evidence.Evidence
 pub type CheckpointError = checkpoints.CheckpointError
@@ -62,7 +63,7 @@ pub type Sampler<State: Owned + Copy, Rng: Generator = random.Rng> {
 
   // Even a call that fails only makes whole sweeps. It leaves the samples that were there, and adds
   // just those that fall due.
-  claim every method except [take_samples] { @is_swept_from(old self) }
+  claim every method except [take_samples, lengthen_warm_up] { @is_swept_from(old self) }
   claim every method except [take_samples] {
     identical(@samples(), (old @run).samples_due(@model, @sweeps()))
   }
@@ -164,6 +165,24 @@ pub fn Sampler.run_until(edit self, total: Size) fails ModelError {
   }
 }
 
+// Makes warm-up last `total` sweeps from the start of the run. It makes no sweep, and tuning goes
+// on by the new length's schedule. A warm-up that has ended can't be lengthened, but asking for the
+// present length always succeeds.
+pub fn Sampler.lengthen_warm_up(edit self, total: Size) fails WarmUpError {
+  claim if total < (old self).warm_up() {
+    fails :shorter
+  } else if total == (old self).warm_up() or (old self).is_warming_up() {
+    succeeds and @warm_up() == total
+  } else {
+    fails :already_ended
+  }
+
+  claim identical(@model, old @model) and @run.differs_only_in_warm_up(old @run)
+  claim if fails or total == (old self).warm_up() { identical(self, old self) }
+
+  @run.lengthen_warm_up(total)
+}
+
 // The samples that haven't been taken, oldest first.
 pub fn Sampler.samples(self) -> [State] { @run.samples }
 
@@ -181,6 +200,9 @@ pub fn Sampler.kept(self) -> Int { @run.progress.kept() }
 
 // How many sweeps have been made, including warm-up.
 pub fn Sampler.sweeps(self) -> Int { @run.progress.sweeps }
+
+// How many sweeps warm-up lasts, from the start of the run.
+pub fn Sampler.warm_up(self) -> Int { @run.progress.warm_up }
 
 pub fn Sampler.is_warming_up(self) -> Bool { @run.progress.is_warming_up() }
 

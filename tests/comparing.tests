@@ -16,11 +16,15 @@ fn nudge(heads: F64, edit rng: random.Rng) -> Proposal<F64>? {
   Proposal { state: heads + 0.05 * rng.normal() }
 }
 
-fn evidence_for(spread: F64) -> Evidence {
+fn coin(spread: F64) -> Sampler<F64> {
   move = Move<F64> { name: "nudge", propose: nudge }
   model = Model<F64>.with_prior(log_prior(_, spread), log_likelihood, [move], draw: draw(_, spread))
   settings = Settings { ladder: Ladder.geometric(4, 20.0) }
-  var sampler = Sampler<F64>.new(model, 0.5, random.new(7), settings)
+  Sampler<F64>.new(model, 0.5, random.new(7), settings)
+}
+
+fn evidence_for(spread: F64) -> Evidence {
+  var sampler = coin(spread)
   sampler.run_until(100_000)
   sampler.report().evidence else panic("no draw had any weight")
 }
@@ -33,4 +37,15 @@ test "both models' evidence is what README.md shows, and is within its error of 
   evidence = evidence_for(spread)
   expect "{evidence.log_value.to_fixed(3)} ± {evidence.standard_error.to_fixed(3)}" == shown
   expect (evidence.log_value - truth).abs() < evidence.standard_error
+}
+
+test "the evidence is reckoned from the end of a lengthened warm-up" {
+  var sampler = coin(0.5)
+  sampler.advance(1000)
+  sampler.lengthen_warm_up(3000)
+  sampler.advance(2099)
+  expect sampler.report().evidence is none
+  sampler.advance(1)
+  report = sampler.report()
+  expect report.evidence is not none and sampler.kept() == 100 and report.draws.tried == 100
 }

@@ -1,0 +1,111 @@
+// Lengthening the warm-up of a run that has begun.
+import random
+import tempering { Interval, Ladder, Model, Move, Proposal, Sampler, Settings, WarmUpError }
+
+fn log_weight(x: F64) -> F64 { -40.0 * (x * x - 1.0).powi(2) }
+
+fn nudge(x: F64, edit rng: random.Rng) -> Proposal<F64>? {
+  Proposal { state: x + 0.2 * rng.normal() }
+}
+
+fn model() -> Model<F64> {
+  Model<F64>.new(log_weight, [Move { name: "nudge", propose: nudge }])
+}
+
+// README.md's first example.
+fn peaks(warm_up: Size, keep_every: Interval = 1) -> Sampler<F64> {
+  settings = Settings { ladder: Ladder.geometric(6, 40.0), warm_up, keep_every }
+  Sampler<F64>.new(model(), 1.0, random.new(7), settings)
+}
+
+fn advance_to(edit sampler: Sampler<F64>, sweeps: Int) {
+  sampler.advance(sweeps - sampler.sweeps())
+}
+
+fn expect_same_at(total: Size, take one: Sampler<F64>, take other: Sampler<F64>) {
+  one.run_until(total)
+  other.run_until(total)
+  expect one.samples() == other.samples()
+  expect one.ladder() == other.ladder() and one.report() == other.report()
+}
+
+test "a run that's lengthened before any tuning is the one that started with that length" {
+  (warm_up, sweeps) = each((500, 0), (20, 10))
+  var sampler = peaks(warm_up)
+  sampler.advance(sweeps)
+  expect sampler.warm_up() == warm_up
+  sampler.lengthen_warm_up(2000)
+  expect sampler.warm_up() == 2000 and sampler.sweeps() == sweeps
+
+  sampler.run_until(100_000)
+  expect sampler.samples().count(x => x < 0.0) == 49_894 and sampler.report().round_trips == 16_329
+  expect_same_at(100_000, sampler, peaks(2000))
+}
+
+test "a warm-up can be lengthened twice, and neither call changes the report" {
+  var sampler = peaks(2000)
+  for (sweeps, warm_up) in [(1000, 4000), (3900, 8000)] {
+    advance_to(edit sampler, sweeps)
+    before = sampler.report()
+    sampler.lengthen_warm_up(warm_up)
+    expect sampler.report() == before
+  }
+
+  expect_same_at(10_000, sampler, peaks(8000))
+}
+
+test "tuning, the counts and the samples follow the new length" {
+  var sampler = peaks(2000, keep_every: 3), tuned_in = List<Int>()
+  sampler.advance(1600)
+  sampler.lengthen_warm_up(5000)
+  for sweep in 1601..=8000 {
+    before = sampler.ladder()
+    sampler.advance(1)
+    if sampler.ladder() != before { tuned_in.push(sweep) }
+    expect sampler.is_warming_up() == (sweep < 5000)
+    expect sampler.samples().is_empty() == (sweep < 5003)
+    if sweep == 5000 {
+      report = sampler.report()
+      counts = report.chains.map(chain => chain.moves["nudge"]) + report.swaps + [report.draws]
+      expect counts.all(count => count.tried == 0) and report.round_trips == 0
+    }
+  }
+
+  expect tuned_in == [1875, 3750]
+}
+
+test "a shorter warm-up is refused, the same one succeeds, and neither changes anything" {
+  var sampler = peaks(2000)
+  sampler.advance(each(500, 2000, 2500))
+  saved = sampler.checkpoint()
+  for shorter in [1999, 500, 0] {
+    expect sampler.lengthen_warm_up(shorter) fails :shorter
+    expect sampler.checkpoint() == saved
+  }
+
+  sampler.lengthen_warm_up(2000)
+  expect sampler.checkpoint() == saved
+}
+
+test "a warm-up that has ended can't be lengthened, whether or not the run holds samples" {
+  (warm_up, sweeps) = each((0, 0), (100, 100), (100, 102), (100, 103), (100, 500))
+  var sampler = peaks(warm_up, keep_every: 3)
+  sampler.advance(sweeps)
+  if each(false, true) { _ = sampler.take_samples() }
+  saved = sampler.checkpoint()
+  expect sampler.lengthen_warm_up(each(warm_up + 1, 2000)) fails :already_ended
+  expect sampler.checkpoint() == saved
+}
+
+test "a warm-up with one sweep left can be lengthened by any amount" {
+  var sampler = peaks(100)
+  sampler.advance(99)
+  sampler.lengthen_warm_up(each(101, 1 << 56))
+  sampler.advance(1)
+  expect sampler.is_warming_up() and sampler.report().chains[0].moves["nudge"].tried == 100
+}
+
+test "a refusal says why" {
+  expect "{WarmUpError.shorter}".contains("shorter")
+  expect "{WarmUpError.already_ended}".contains("already ended")
+}
