@@ -185,6 +185,12 @@ fn PlainRun.sweep(edit self) {
   }
 }
 
+// Returns false for a request that can't be met.
+fn PlainRun.lengthen_warm_up(edit self, total: Size) -> Bool {
+  if @sweeps < @settings.warm_up < total { @settings.warm_up = total }
+  @settings.warm_up == total
+}
+
 fn PlainRun.mean_likelihood(self, states: [Int], power: F64) -> F64 {
   states.sum(state => @likelihood(state).pow(power)) / F64(states.size)
 }
@@ -319,4 +325,28 @@ test "a run matches the plain algorithm, draw for draw" (seed: Int) {
 test "a run with many chains matches it too" {
   settings = Settings { ladder: Ladder.geometric(40, 60.0), warm_up: 44 }
   compare_runs(each(1..=3), each(Kind.all), settings)
+}
+
+// Some requests are for a shorter warm-up, and some come after it has ended.
+test "a run whose warm-up is lengthened along the way matches it too" (seed: Int) {
+  (warm_up, keep_every) = each((20, 1), (30, 2), (70, 3))
+  settings = Settings { ladder: Ladder.of([1.0, 1.7, 4.0, 60.0]), warm_up, keep_every }
+  model = random_model(seed, each(Kind.all))
+  var sampler = Sampler<Int>.new(real_model(model), 0, random.new(seed), settings)
+  var plain = PlainRun.new(model, seed, settings), requests = random.stream(seed, 2)
+  while plain.history.size < 100 {
+    sweeps = requests.below(30)
+    sampler.advance(sweeps)
+    for _ in 0..sweeps { plain.sweep() }
+
+    total = plain.settings.warm_up + requests.between(-3, 15)
+    if plain.lengthen_warm_up(total) {
+      sampler.lengthen_warm_up(total)
+    } else {
+      expect sampler.lengthen_warm_up(total) fails _
+    }
+
+    expect sampler.warm_up() == plain.settings.warm_up
+    expect_same(sampler, plain)
+  }
 }
