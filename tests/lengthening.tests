@@ -1,4 +1,5 @@
 // Lengthening the warm-up of a run that has begun.
+import codec
 import random
 import tempering { Interval, Ladder, Model, Move, Proposal, Sampler, Settings, WarmUpError }
 
@@ -54,10 +55,16 @@ test "a warm-up can be lengthened twice, and neither call changes the report" {
   expect_same_at(10_000, sampler, peaks(8000))
 }
 
-test "tuning, the counts and the samples follow the new length" {
-  var sampler = peaks(2000, keep_every: 3), tuned_in = List<Int>()
+// The call comes after the first length's last round of tuning.
+fn lengthened_late() -> Sampler<F64> {
+  var sampler = peaks(2000, keep_every: 3)
   sampler.advance(1600)
   sampler.lengthen_warm_up(5000)
+  sampler
+}
+
+test "tuning, the counts and the samples follow the new length" {
+  var sampler = lengthened_late(), tuned_in = List<Int>()
   for sweep in 1601..=8000 {
     before = sampler.ladder()
     sampler.advance(1)
@@ -108,4 +115,44 @@ test "a warm-up with one sweep left can be lengthened by any amount" {
 test "a refusal says why" {
   expect "{WarmUpError.shorter}".contains("shorter")
   expect "{WarmUpError.already_ended}".contains("already ended")
+}
+
+fn resumed(sampler: Sampler<F64>) -> Sampler<F64> {
+  Sampler<F64>.resume(model(), sampler.checkpoint())
+}
+
+test "it's the same run if it's resumed just before the call" {
+  var stopped = peaks(2000, keep_every: 3)
+  stopped.advance(1600)
+  var sampler = resumed(stopped)
+  sampler.lengthen_warm_up(5000)
+  expect_same_at(1000, sampler, lengthened_late())
+}
+
+test "it's the same run if it's resumed after the call" {
+  var stopped = lengthened_late()
+  advance_to(edit stopped, each(1600, 3000))
+  sampler = resumed(stopped)
+  expect sampler.warm_up() == 5000
+  expect_same_at(1000, sampler, lengthened_late())
+}
+
+// The last version that couldn't lengthen a warm-up saved `peaks(2000, keep_every: 3)` as this,
+// after 1,600 sweeps.
+const older_base64: List<Text> = [
+  "hJQANAdOhWi04KED3zCyMxlrRW51ZGdlAeCIQQuKOWhXq3uZfTCtybtp6gMA4BlABoU0B3EHQS9DkOz7ZqECgCqy",
+  "6hkbAhlABqECgCqy6hnWAhlABqECgCqy6hmLAxlABqECgCqy6hlWBBlABqECgCqy6hkIBRlABqECgCqy6hmBBRlA",
+  "BoKAKrLqAABmwOMSwOMSwOhewOhewOMSwOheGPilAoAqsuoZZwIZIAMZcAIZIAMZYAIZIAMZSQIZIAMZagIZIAOC",
+  "/l6re/EFe4VVLVnhMUAmZVVXkW4yQBp6UQiOsT1AgtvmhTDhNUBd99sN5541QBhkgTL28QYAAAAAAADwP7N0jn9T",
+  "bABA6F9+8D8UEkAOE32ek3giQAINIRE1iDFAAAAAAAAAREAZ0AfxBq8BkwDT68m/AywJMd7yn79aZirNmwIRwK6m",
+  "57qaQirAnt+6+S37/b88mzzc6nGjv2QfaUagAhFldTAfp3OgCui6FVkfepyTXg9uhXkf3+bp936Lm2HxBrroYDUu",
+  "1+4/v8BJts048L/O0rVRu2zyvyNdaoeA6eQ/FkE5O5Kl8b/X9W+AoD7wP/EAhlQ1Jg==",
+]
+
+test "it's the same run if an older version saved it before the call" {
+  saved = codec.from_base64(older_base64.join("")) else panic("it's base64")
+  var sampler = Sampler<F64>.resume(model(), saved)
+  expect sampler.sweeps() == 1600 and sampler.warm_up() == 2000
+  sampler.lengthen_warm_up(5000)
+  expect_same_at(1000, sampler, lengthened_late())
 }

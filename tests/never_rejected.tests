@@ -88,6 +88,23 @@ test "a run from the first version keeps to its half of the orders, however ofte
   expect report.chains.all(chain => chain.moves["trade"].tried == 24_000)
 }
 
+test "lengthening a warm-up doesn't change whether the chains rest" {
+  saved = codec.from_base64(first_version_base64.join("")) else panic("it's base64")
+  has_rests = each(false, true)
+  var sampler = if has_rests {
+    order_sampler(3, 10)
+  } else {
+    Sampler<Order>.resume(orders(), saved)
+  }
+
+  sampler.advance(1600)
+  sampler.lengthen_warm_up(5000)
+  sampler = Sampler<Order>.resume(orders(), sampler.checkpoint())
+  sampler.run_until(100)
+  expect sampler.sweeps() == 6000
+  expect sampler.report().chains.all(chain => (chain.moves["trade"].tried < 1000) == has_rests)
+}
+
 test "with an even keep_every, every order gets its share too" {
   set_time_limit(120s)
   var sampler = order_sampler(each(1, 2, 3), each(2, 10, 100))
