@@ -5,7 +5,7 @@
 // every sampler, by the claims in tempering.stet.
 import bytes { Bytes }
 import random
-import ./tempering { Generator, Model, Sampler }
+import ./tempering { Generator, Model, Sampler, Settings }
 
 pub data State is Bytes { position: F64, order: List<Int> }
 pub data Counter is Bytes { count: u64 }
@@ -72,6 +72,23 @@ proof fn sweeps_carry_on(
   }
 
   if sweeps > midway.sweeps() { sweeps_carry_on(start, midway, sweeps - 1) }
+}
+
+// Lengthening a warm-up before the first sweep gives the sampler that started with that length.
+pub fn lengthening_at_once_is_starting_longer(
+  model: Model<State, Counter>,
+  start: State,
+  rng: Counter,
+  settings: Settings,
+  warm_up: Size,
+) -> ProofOnly<Bool> {
+  proved require model.can_enter(start) and warm_up >= settings.warm_up > 0
+  claim succeeds and result
+
+  var lengthened = Sampler<State, Counter>.new(model, start, rng, settings)
+  lengthened.lengthen_warm_up(warm_up)
+  longer = Sampler<State, Counter>.new(model, start, rng, Settings { ..settings, warm_up })
+  proof_only(identical(lengthened, longer))
 }
 
 // Any model that accepts a checkpoint has the same moves and parts, and the same prior and
