@@ -1,7 +1,7 @@
 // Lengthening the warm-up of a run that has begun.
 import codec
 import random
-import tempering { Interval, Ladder, Model, Move, Proposal, Sampler, Settings, WarmUpError }
+import tempering { Interval, Ladder, Model, Move, Proposal, Report, Sampler, Settings, WarmUpError }
 
 fn log_weight(x: F64) -> F64 { -40.0 * (x * x - 1.0).powi(2) }
 
@@ -155,4 +155,36 @@ test "it's the same run if an older version saved it before the call" {
   expect sampler.sweeps() == 1600 and sampler.warm_up() == 2000
   sampler.lengthen_warm_up(5000)
   expect_same_at(1000, sampler, lengthened_late())
+}
+
+// This and even_out are README.md's advice on uneven swap rates.
+fn has_even_swaps(report: Report) -> Bool {
+  rates = report.swaps.filter_map(swaps => swaps.rate())
+  mean = rates.sum() / F64(rates.size)
+  rates.all(rate => (rate - mean).abs() < 0.05)
+}
+
+// Doubles a warm-up that's still going, until the swap rates are even or it's `longest` sweeps.
+fn even_out(edit sampler: Sampler<F64>, longest: Size) {
+  while sampler.warm_up() < longest {
+    sampler.advance(sampler.warm_up() - 1 - sampler.sweeps())
+    var trial = copy sampler
+    trial.advance(2000)
+    if has_even_swaps(trial.report()) {
+      sampler = trial
+      return
+    }
+
+    sampler.lengthen_warm_up(min(2 * sampler.warm_up(), longest))
+  }
+}
+
+test "README.md's advice evens out the swaps of a warm-up that was too short" {
+  settings = Settings { ladder: Ladder.of([1.0, 1.1, 1.2, 1.3, 1.4, 40.0]), warm_up: 20 }
+  var short = Sampler<F64>.new(model(), 1.0, random.new(7), settings), lengthened = copy short
+  even_out(edit lengthened, 200_000)
+  short.run_until(20_000)
+  lengthened.run_until(20_000)
+  expect not has_even_swaps(short.report()) and has_even_swaps(lengthened.report())
+  expect lengthened.warm_up() < 200_000
 }
