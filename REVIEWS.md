@@ -100,3 +100,89 @@ These gaps are deliberate or named in README.md, but each can hurt. "The peaks" 
   every depth up to 299. Each resumed as the same run, or failed with `TooDeep` as it was saved.
 - 20 million samples took 6 s, and 0.4 s to save and resume. Storing a list of a million numbers with
   the weight, a move, the prior or the draw doesn't copy it in each sweep.
+
+## 2027-01-08, second review, at 5b7d4b4
+One new bug, in the samples. The evidence's error, above, is still unfixed. Everything was tried from
+programs that import the package.
+
+### Bug: an odd `keep_every` can lose half of the states
+**Input.** There are 100 switches, and at least ten must be on. All such states have equal weight. The
+one move flips a switch, and the run starts with ten on. Call this with 5, 5 and 8:
+
+```stet
+type Switches = List<Bool>
+
+fn lit(x: Switches) -> Int { x.count(is_on => is_on) }
+
+fn log_weight(x: Switches) -> F64 { if lit(x) >= 10 { 0.0 } else { -F64.infinity() } }
+
+fn flip(x: Switches, edit rng: random.Rng) -> Proposal<Switches>? {
+  var next = copy x
+  i = rng.below(next.size)
+  next[i] = not next[i]
+  Proposal { state: next }
+}
+
+fn even_samples(chains: Int, keep_every: Int, seed: Int) -> Int {
+  model = Model<Switches>.new(log_weight, [Move { name: "flip", propose: flip }])
+  settings = Settings { ladder: Ladder.geometric(chains, 8.0), keep_every }
+  start = List.filled_by(100, i => i < 10)
+  var sampler = Sampler<Switches>.new(model, start, random.new(seed), settings)
+  sampler.run_until(100_000)
+  sampler.samples().count(x => lit(x) % 2 == 0)
+}
+```
+
+**The right answer** is about 50,000. To within 1e-17, half of the allowed states have an even number
+on, and 7.8% have exactly 51. NOTES.md's rule 1 says that each state turns up in proportion to its
+weight, "however often I keep a sample". The owner's ticket on missing states (9bd78e4) asked for that
+"for every `keep_every`, even if no move is ever rejected".
+
+**What it did,** in 100,000 samples:
+
+| Chains | `keep_every` | Seed | An even number on | Exactly 51 on |
+|-|-|-|-|-|
+| 5 | 5 or 25 | 8 | **100,000** | **0** |
+| 5 | 5 | 11 | **0** | **15,765** |
+| 6 | 3 | 1 | **75,000** | **3,875** |
+| 5 | 1 or 3 | 8 | 50,000 | 7,792 or 7,821 |
+| 5 | 10 | 8 | 50,026 | 7,577 |
+
+Running longer doesn't help: with the first row's 5, 5 and 8, all of 10 million samples were even.
+Nothing warns of it. That run reports 249,996 round trips in its first 100,000 samples, with every move
+and swap accepted, just as the runs that are right accept them all. README.md only warns of an even
+`keep_every` in an old checkpoint.
+
+Of seeds 1 to 100, at 4,000 samples each, the even share was off by more than 0.1 for:
+- 19 with 5 chains and `keep_every` 5 or 25, and 13 with 3 chains and 3;
+- 25 with 6 chains and 3 or 15, and 25 with 10 chains and 5 or 25;
+- none with 5 chains and 1, 3 or 10, or with 1, 4, 6 or 8 chains and 5.
+
+It needs no state of zero weight. Trade two of 52 cards, starting in order, and take 2 from the log
+weight for each card in its own place beyond the 26th. With 5 chains and `keep_every` 5, 17 of 100
+seeds gave only even or only odd permutations, and none did with `keep_every` 1 or 10.
+
+**For the owner:** that ticket also says that with an odd `keep_every`, a seed gives the very samples
+that it gave before. For these runs, that and rule 1 can't both hold.
+
+### For the owner to decide
+- **A checkpoint doesn't keep what samples share.** Give the state a `Frozen` list of 10,000 numbers,
+  which every sample shares. A run of 10,000 samples takes 13 MB, but its checkpoint is 800 MB. With
+  50,000 it's 4 GB, and saving and resuming takes 7.6 GB. README.md doesn't say so.
+- **Peaks with zero weight between them** (named in README.md). Rule out -0.9 to 0.9 in the peaks.
+  Then none of 100,000 samples is on the left, in place of half, and the run reports 22,719 round trips,
+  more than the good run's 16,329.
+
+### What else was tried, and was right
+- Checkpoints that 9ec93a3, e33260d, a49934f and b683383 saved at each sweep of a warm-up of 200,
+  resumed and lengthened. All 800 gave this version's run, byte for byte.
+- A state with a Map whose order sets its weight, a Set, a Deque, an i128, an `Int??` and -0.0, resumed
+  after each of 600 sweeps. That program passes `stet release` and `stet prove deps`.
+- A recursive state of 16 KB a level resumes at every depth to 128. A skipped field stops the build
+  inside a `Frozen`, a `Box`, an array, a tuple, a Deque, a generic record or a `StandIn`.
+- The peaks with 2 to 1,000 chains, with up to 1e15 added to the log weight, and started on a plateau
+  as low as the lowest float. Each put 47% to 51% of its samples on the left.
+- A normal model's evidence, with 3 and 8 chains and `hottest` from 1.0001 to the largest float. All 14
+  were within two errors of the truth.
+- Weights whose flattened total is infinite, which README.md rules out. The report shows no round trips.
+- A checkpoint whose state has since had a field renamed is refused.
