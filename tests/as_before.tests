@@ -1,9 +1,9 @@
 // Runs that were recorded before a model could have two parts. A change that fails these tests also
 // changes the runs that users have seeded or saved.
 import codec
-import crc
 import random
 import tempering { Ladder, Model, Move, Proposal, Sampler, Settings }
+import ./recorded { checksum, counts }
 
 fn log_weight(x: F64) -> F64 { -40.0 * (x * x - 1.0).powi(2) }
 
@@ -15,18 +15,22 @@ fn model() -> Model<F64> {
   Model<F64>.new(log_weight, [Move { name: "nudge", propose: nudge }])
 }
 
-fn checksum(samples: [F64]) -> u32 {
-  var bits = List<u8>()
-  for x in samples { bits.put_le64(x.bits()) }
-  crc.crc32(0, bits)
-}
-
 test "README.md's first example gives what it always has" {
   settings = Settings { ladder: Ladder.geometric(6, 40.0), warm_up: 2000 }
   var sampler = Sampler<F64>.new(model(), 1.0, random.new(7), settings)
   sampler.run_until(100_000)
   expect sampler.samples().count(x => x < 0.0) == 49_894 and sampler.report().round_trips == 16_329
   expect checksum(sampler.samples()) == 2048116367
+}
+
+test "so does that example with an even keep_every" {
+  (keep_every, samples_checksum, round_trips) = each((2, 3173926546, 284), (10, 174944313, 1527))
+  settings = Settings { ladder: Ladder.geometric(6, 40.0), keep_every }
+  var sampler = Sampler<F64>.new(model(), 1.0, random.new(7), settings)
+  sampler.run_until(1000)
+  expect checksum(sampler.samples()) == samples_checksum
+  expect checksum(sampler.ladder().temperatures) == 2481610128
+  expect sampler.report().round_trips == round_trips
 }
 
 // Three chains were saved after 700 sweeps and after 2,012, with a keep_every of 1 and of 10.
@@ -72,18 +76,11 @@ fn finish(base64: [Text]) -> Sampler<F64> {
   sampler
 }
 
-// What was accepted and tried, of each chain's moves and then of each pair's swaps.
-fn counts(sampler: Sampler<F64>) -> List<(Int, Int)> {
-  report = sampler.report()
-  all = report.chains.map(chain => chain.moves["nudge"]) + report.swaps
-  all.map(count => (Int(count.accepted), Int(count.tried)))
-}
-
 test "an older checkpoint that keeps every sweep goes on as it would have" {
   sampler = finish(each(every_sweep_warming, every_sweep_warm))
   expect checksum(sampler.samples()) == 2148228612 and sampler.report().round_trips == 135
   expect sampler.ladder().temperatures == [1.0, 6.462839077875986, 40.0]
-  expect counts(sampler) == [(318, 1000), (643, 1000), (868, 1000), (255, 500), (232, 500)]
+  expect counts(sampler.report()) == [(318, 1000), (643, 1000), (868, 1000), (255, 500), (232, 500)]
   expect sampler.report().evidence is none and sampler.report().draws.tried == 0
 }
 
@@ -91,6 +88,7 @@ test "an older checkpoint that keeps every tenth sweep goes on as it would have"
   sampler = finish(each(every_tenth_warming, every_tenth_warm))
   expect checksum(sampler.samples()) == 63282367 and sampler.report().round_trips == 1189
   expect sampler.ladder().temperatures == [1.0, 6.821205260948466, 40.0]
-  expect counts(sampler) == [(2999, 9097), (5699, 9112), (8070, 9150), (2274, 5000), (2295, 5000)]
+  expect counts(sampler.report())
+    == [(2999, 9097), (5699, 9112), (8070, 9150), (2274, 5000), (2295, 5000)]
   expect sampler.report().evidence is none and sampler.report().draws.tried == 0
 }

@@ -1,0 +1,87 @@
+// Runs whose evidence may rest on just a few of its numbers.
+import random
+import tempering { Evidence, Ladder, Model, Move, Proposal, Report, Sampler, Settings }
+import ./recorded { checksum, counts }
+
+// Ten readings are 0.04, -0.04, 0.04 and so on. Either each has its own mean, or all share one.
+type Means = List<F64>
+
+fn log_prior(means: Means) -> F64 { -0.5 * means.sum(mean => mean * mean) }
+
+fn log_likelihood(means: Means) -> F64 {
+  var total = 0.0
+  for i in 0..10 {
+    reading = if i % 2 == 0 { 0.04 } else { -0.04 }
+    total -= 5000.0 * (means[i % means.size] - reading).powi(2)
+  }
+
+  total
+}
+
+fn draw(edit rng: random.Rng, count: Size) -> Means {
+  var means = List<F64>()
+  for _ in 0..count { means.push(rng.normal()) }
+  means
+}
+
+fn nudge(means: Means, edit rng: random.Rng) -> Proposal<Means>? {
+  var next = copy means
+  i = rng.below(next.size)
+  next[i] += 0.03 * rng.normal()
+  Proposal { state: next }
+}
+
+fn readings(means: Size) -> Model<Means> {
+  move = Move<Means> { name: "nudge", propose: nudge }
+  Model<Means>.with_prior(log_prior, log_likelihood, [move], draw: draw(_, means))
+}
+
+fn report_on(means: Size, ladder: Ladder, seed: Int) -> Report {
+  start = List.filled(means, 0.0)
+  var sampler = Sampler<Means>.new(readings(means), start, random.new(seed), Settings { ladder })
+  sampler.run_until(100_000)
+  sampler.report()
+}
+
+// The true values are normal integrals. Seed 1's were recorded before any mean was called thin.
+test "ten means have their evidence, given enough chains that are hot enough" {
+  set_time_limit(300s)
+  seed = each(1..=10)
+  report = report_on(10, Ladder.geometric(20, 10_000.0), seed)
+  evidence = report.evidence else panic("there should be evidence")
+  expect (evidence.log_value + 46.06).abs() < 1.0
+  if seed == 1 {
+    expect evidence
+      == Evidence { log_value: -46.30345317125059, standard_error: 0.33772938564455457 }
+  }
+}
+
+test "one mean has its evidence with fewer" {
+  set_time_limit(120s)
+  seed = each(1..=10)
+  report = report_on(1, Ladder.geometric(8, 20.0), seed)
+  evidence = report.evidence else panic("there should be evidence")
+  expect (evidence.log_value + 85.76).abs() < 0.1
+  if seed == 1 {
+    expect evidence
+      == Evidence { log_value: -85.7476260737641, standard_error: 0.02729214716460245 }
+  }
+}
+
+// The last version that called no mean thin saved this. It's ten means with 8 chains up to 20 and
+// seed 1, after 3,000 sweeps, with the samples taken.
+const older_checkpoint: [u8] = embed "ten_means.checkpoint"
+
+test "an older checkpoint of ten means goes on to the same samples and counts" {
+  set_time_limit(120s)
+  var sampler = Sampler<Means>.resume(readings(10), older_checkpoint)
+  sampler.run_until(100_000)
+  report = sampler.report()
+  expect checksum(sampler.samples().flat_map(means => means)) == 174092308
+  expect checksum(sampler.ladder().temperatures) == 427693250
+  moves = [37_328, 42_991, 51_165, 58_347, 64_371, 69_626, 74_941, 79_296]
+  swaps = [28_018, 22_448, 24_351, 26_845, 26_561, 25_574, 26_054]
+  expect counts(report)
+    == moves.map(accepted => (accepted, 100_000)) + swaps.map(accepted => (accepted, 50_000))
+  expect report.round_trips == 901 and report.draws.tried == 100_000 and report.draws.accepted == 0
+}
