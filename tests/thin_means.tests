@@ -43,6 +43,18 @@ fn report_on(means: Size, ladder: Ladder, seed: Int) -> Report {
   sampler.report()
 }
 
+test "ten means have no evidence if hardly any draw comes near the hottest chain" {
+  set_time_limit(120s)
+  report = report_on(10, Ladder.geometric(8, 20.0), each(1..=10))
+  expect report.evidence is none
+}
+
+test "ten means have no evidence if two chains are too far apart" {
+  set_time_limit(120s)
+  report = report_on(10, Ladder.geometric(2, 10_000.0), each(1..=10))
+  expect report.evidence is none
+}
+
 // The true values are normal integrals. Seed 1's were recorded before any mean was called thin.
 test "ten means have their evidence, given enough chains that are hot enough" {
   set_time_limit(300s)
@@ -72,7 +84,7 @@ test "one mean has its evidence with fewer" {
 // seed 1, after 3,000 sweeps, with the samples taken.
 const older_checkpoint: [u8] = embed "ten_means.checkpoint"
 
-test "an older checkpoint of ten means goes on to the same samples and counts" {
+test "an older checkpoint of ten means goes on to the same samples and counts, but no evidence" {
   set_time_limit(120s)
   var sampler = Sampler<Means>.resume(readings(10), older_checkpoint)
   sampler.run_until(100_000)
@@ -84,4 +96,5 @@ test "an older checkpoint of ten means goes on to the same samples and counts" {
   expect counts(report)
     == moves.map(accepted => (accepted, 100_000)) + swaps.map(accepted => (accepted, 50_000))
   expect report.round_trips == 901 and report.draws.tried == 100_000 and report.draws.accepted == 0
+  expect report.evidence is none
 }
