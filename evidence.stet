@@ -119,11 +119,22 @@ spec fn hold_as_much(some_batches: [Batch], others: [Batch], steps: Int) -> Bool
     }
 }
 
+// All of the sweeps, as one batch.
+fn Estimator.whole(self) -> Batch {
+  var whole = copy @filling
+  for batch in @full { whole = whole.plus(batch) }
+  whole
+}
+
+// Whether the numbers of this step's mean add up to less than twenty times the largest of them.
+internal spec fn Estimator.is_thin(self, step: Int) -> Bool {
+  @whole().means.get(step) is some(mean) and mean.multiple < 20.0
+}
+
 // Returns none until there are enough sweeps, and every step has had a number above zero.
 internal fn Estimator.estimate(self) -> Evidence? {
   if @sweeps < fewest_sweeps { return none }
-  var whole = copy @filling
-  for batch in @full { whole = whole.plus(batch) }
+  whole = @whole()
   if whole.means.any(mean => mean.log_largest == -F64.infinity()) { return none }
 
   Evidence {

@@ -214,6 +214,11 @@ pub fn Sampler.report(self) -> Report {
     @model.has_draws() and @run.progress.since_warm_up() >= 100
   }
 
+  // No evidence rests on a thin mean.
+  claim if result.evidence is not none and @run.progress.estimator is some(estimator) {
+    every step in 0..@run.points.size { not estimator.is_thin(step) }
+  }
+
   chains = List.filled_by(@run.points.size, chain => {
     var moves = Map<Text, Acceptance>()
     for position, move in @model.moves {

@@ -191,17 +191,32 @@ fn PlainRun.lengthen_warm_up(edit self, total: Size) -> Bool {
   @settings.warm_up == total
 }
 
-fn PlainRun.mean_likelihood(self, states: [Int], power: F64) -> F64 {
-  states.sum(state => @likelihood(state).pow(power)) / F64(states.size)
+// The numbers of each of the evidence's means: every chain's but the coldest's, and then the
+// draws'. Returns none if it's too early for an evidence.
+fn PlainRun.means(self) -> List<List<F64>>? {
+  if @history.size < 100 or @drawn.all(state => @weight(0, state) == 0.0) { return none }
+  powers = @temperatures.map(temperature => 1.0 / temperature)
+  var means = List<List<F64>>()
+  for chain in 1..powers.size {
+    means.push(@history.map(row => @likelihood(row[chain]).pow(powers[chain - 1] - powers[chain])))
+  }
+
+  allowed = @drawn.filter(state => @model.prior_of(state) > 0.0)
+  means.push(allowed.map(state => @likelihood(state).pow(powers[powers.size - 1])))
+  means
+}
+
+// Dividing first keeps twenty equal numbers from rounding to less than twenty times one of them.
+fn is_thin(numbers: [F64]) -> Bool {
+  largest = numbers.max_by(number => number) else panic("every mean has a number by now")
+  numbers.sum(number => number / largest) < 20.0
 }
 
 fn PlainRun.evidence(self) -> F64? {
-  if @history.size < 100 or @drawn.all(state => @weight(0, state) == 0.0) { return none }
-  powers = @temperatures.map(temperature => 1.0 / temperature)
-  allowed = @drawn.filter(state => @model.prior_of(state) > 0.0)
-  var product = @mean_likelihood(allowed, powers[powers.size - 1])
-  for chain in 1..powers.size {
-    product *= @mean_likelihood(@history.map(row => row[chain]), powers[chain - 1] - powers[chain])
+  var product = 1.0
+  for numbers in try @means() {
+    if is_thin(numbers) { return none }
+    product *= numbers.sum() / F64(numbers.size)
   }
 
   product
@@ -325,6 +340,26 @@ test "a run matches the plain algorithm, draw for draw" (seed: Int) {
 test "a run with many chains matches it too" {
   settings = Settings { ladder: Ladder.geometric(40, 60.0), warm_up: 44 }
   compare_runs(each(1..=3), each(Kind.all), settings)
+}
+
+// One state is far likelier than the rest, and its prior keeps the hotter chains from it. So any of
+// the means can be thin, and may stop being so and start again as the run goes on.
+test "a run whose means are often thin matches it too" (seed: Int) {
+  temperatures = each<List<F64>>([1.0], [1.0, 1.3], [1.0, 60.0], [1.0, 1.1, 9.0, 60.0])
+  settings = Settings { ladder: Ladder.of(temperatures), warm_up: 0 }
+  model = PlainModel {
+    ..random_model(seed, :fresh_draws),
+    weights: [1, 2, 0, 3, 255],
+    prior: [200, 100, 9, 0, 1],
+  }
+
+  var sampler = Sampler<Int>.new(real_model(model), 0, random.new(seed), settings)
+  var plain = PlainRun.new(model, seed, settings)
+  for sweeps in [99, 1, 5, 20, 75] {
+    sampler.advance(sweeps)
+    for _ in 0..sweeps { plain.sweep() }
+    expect_same(sampler, plain)
+  }
 }
 
 // Some requests are for a shorter warm-up, and some come after it has ended.
