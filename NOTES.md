@@ -21,6 +21,7 @@ after that needs a copy or a checkpoint from before.
 8. No sample is lost before I take it, and a call that fails leaves the run at its last whole sweep.
 9. The evidence counts each sweep after warm-up exactly once, however I stop, resume or take samples.
    A failed sweep adds nothing.
+10. I'm never given an evidence that rests on a thin mean, whichever version saved the run.
 
 ## Other rules that a user would notice
 - Every chain starts in the one state that the user gives. A start of zero weight is refused.
@@ -49,3 +50,6 @@ after that needs a copy or a checkpoint from before.
   that sweep still count.
 - Without fresh draws, the report says that none were tried.
 - The standard error is that of the log of the evidence.
+- Thin means are listed by chain, coldest first, with the draws' last.
+- Twenty equal numbers aren't thin. Where unequal ones make the largest a twentieth of their sum to
+  within rounding, the mean may count as either.

@@ -14,6 +14,13 @@ const most_batches = 32
 // The natural log of the likelihood's mean under the prior, and the standard error of that log.
 pub data Evidence { log_value: F64, standard_error: F64 }
 
+// A mean of the evidence whose largest number is more than a twentieth of their sum. It's either
+// over the fresh draws, or over the states of the chain at this position, where 0 is the coldest.
+pub type ThinMean = draws | chain(Size)
+
+// There's an evidence, or the thin means that keep it from being given, or so far neither.
+internal data Estimate { evidence: Evidence? = none, thin_means: List<ThinMean> = [] }
+
 // The mean of numbers that are given by their logs. Their sum is held as a multiple of the largest,
 // since the numbers themselves may be far outside the range of a float.
 data Mean { count: Size = 0, log_largest: F64 = -F64.infinity(), multiple: F64 = 0.0 }
@@ -37,6 +44,10 @@ fn Mean.sum_in(self, log_unit: F64) -> F64 {
 }
 
 fn Mean.log_value(self) -> F64 { @log_largest + (@multiple / F64(@count)).ln() }
+
+// Such a mean rests on a few numbers. There may be far larger ones that the run has yet to meet,
+// and the standard error can't show that.
+fn Mean.is_thin(self) -> Bool { @multiple < 20.0 }
 
 // How much this part of the numbers raises the log of the mean of them all, to first order.
 fn Mean.effect_on(self, whole: Mean) -> F64 {
@@ -131,15 +142,27 @@ internal spec fn Estimator.is_thin(self, step: Int) -> Bool {
   @whole().means.get(step) is some(mean) and mean.multiple < 20.0
 }
 
-// Returns none until there are enough sweeps, and every step has had a number above zero.
-internal fn Estimator.estimate(self) -> Evidence? {
-  if @sweeps < fewest_sweeps { return none }
+// It's empty until there are enough sweeps, and every step has had a number above zero.
+internal fn Estimator.estimate(self) -> Estimate {
+  if @sweeps < fewest_sweeps { return Estimate {} }
   whole = @whole()
-  if whole.means.any(mean => mean.log_largest == -F64.infinity()) { return none }
+  if whole.means.any(mean => mean.log_largest == -F64.infinity()) { return Estimate {} }
 
+  // The step to a chain is measured on its hotter neighbor's states, or for the hottest, on draws.
+  var thin_means = List<ThinMean>()
+  for step, mean in whole.means {
+    if not mean.is_thin() { continue }
+    thin_means.push(if step == @steps() - 1 { :draws } else { :chain(step + 1) })
+  }
+
+  if not thin_means.is_empty() { return Estimate { thin_means } }
+  Estimate { evidence: evidence_from(@full + [@filling], whole) }
+}
+
+fn evidence_from(batches: [Batch], whole: Batch) -> Evidence {
   Evidence {
     log_value: whole.means.sum(mean => mean.log_value()),
-    standard_error: standard_error(@full + [@filling], whole),
+    standard_error: standard_error(batches, whole),
   }
 }
 

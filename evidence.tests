@@ -9,7 +9,13 @@ fn after(sweeps: Int, steps: Size, log_value: pure fn(Int, Int) -> F64?) -> Esti
   estimator
 }
 
-fn Estimator.evidence(self) -> Evidence { @estimate() else panic("there should be an estimate") }
+// The value and its error, even if a mean is thin.
+fn Estimator.evidence(self) -> Evidence {
+  evidence = evidence_from(@full + [@filling], @whole())
+  estimate = @estimate()
+  if estimate.thin_means.is_empty() { expect estimate.evidence == evidence }
+  evidence
+}
 
 test "the estimate is the sum of the logs of the means, at any scale" (seed: Int, more: u8) {
   var rng = random.new(seed)
@@ -41,14 +47,43 @@ test "a zero lowers a mean, and a number that's left out doesn't" {
 }
 
 test "an estimate takes 100 sweeps, and a number above zero for every step" {
-  expect after(each(0, 1, 99), 2, (_, _) => 0.0).estimate() is none
-  expect after(100, 2, (_, _) => 0.0).estimate() == Evidence { log_value: 0.0, standard_error: 0.0 }
+  expect after(each(0, 1, 99), 2, (_, _) => 0.0).estimate() == Estimate {}
+  expect after(100, 2, (_, _) => 0.0).estimate()
+    == Estimate { evidence: Evidence { log_value: 0.0, standard_error: 0.0 } }
 
   nothing = each<F64?>(none, zero)
   var estimator = after(500, 2, (_, step) => if step == 0 { 0.0 } else { nothing })
-  expect estimator.estimate() is none
+  expect estimator.estimate() == Estimate {}
+  for _ in 0..19 {
+    estimator.record_sweep(_ => -1e6)
+    expect estimator.estimate() == Estimate { thin_means: [:draws] }
+  }
+
   estimator.record_sweep(_ => -1e6)
-  expect estimator.estimate() is not none
+  expect estimator.estimate().evidence is not none
+}
+
+test "a thin chain isn't named until a draw has had weight" {
+  var estimator = after(500, 2, (sweep, step) => if step == 0 { F64(sweep) } else { zero })
+  expect estimator.estimate() == Estimate {}
+  estimator.record_sweep(_ => 0.0)
+  expect estimator.estimate() == Estimate { thin_means: [:chain(1), :draws] }
+}
+
+// Beside 190 ones, 10 is a twentieth of the sum.
+test "every thin mean is named, and no other, wherever its largest number comes" {
+  are_thin = [each(false, true), each(false, true), each(false, true)]
+  at = each(0, 100, 190)
+  offset = each(-1e6, 0.0, 1e6)
+  estimator = after(191, 3, (sweep, step) => {
+    largest = if are_thin[step] { 10.001 } else { 9.999 }
+    offset + if sweep == at { largest.ln() } else { 0.0 }
+  })
+
+  estimate = estimator.estimate()
+  names: List<ThinMean> = [:chain(1), :chain(2), :draws]
+  expect estimate.thin_means == [0, 1, 2].filter(step => are_thin[step]).map(step => names[step])
+  expect (estimate.evidence is none) == are_thin.has(true)
 }
 
 // Numbers that are uniform from 0 to 1 have a variance of a third of their mean squared.

@@ -12,7 +12,7 @@ pub module
 import bytes { Anywhere, Bytes }
 import random
 import ./checkpoints
-import ./evidence
+import ./evidence { Estimate }
 import ./generators
 import ./ladders
 import ./models
@@ -32,6 +32,7 @@ pub type Settings = runs.Settings
 pub type WarmUpError = runs.WarmUpError
 pub type Acceptance = tallies.Acceptance
 pub type Evidence = evidence.Evidence
+pub type ThinMean = evidence.ThinMean
 pub type CheckpointError = checkpoints.CheckpointError
 
 // A run in progress. A copy of it goes on to do exactly what the original does.
@@ -93,9 +94,12 @@ pub data Report {
   round_trips: Int,
   // The fresh draws that were offered to the hottest chain.
   draws: Acceptance,
-  // This is none without fresh draws, until 100 sweeps have followed warm-up, and until one of
-  // their draws has had weight.
+  // This is none without fresh draws, until 100 sweeps have followed warm-up, until one of their
+  // draws has had weight, and while any of its means is thin.
   evidence: Evidence?,
+  // If only thin means keep the evidence from being given, this has all of them: the chains',
+  // coldest first, and then the draws'. Otherwise it's empty.
+  thin_means: List<ThinMean>,
 }
 
 // The moves are listed by name, in the model's order.
@@ -210,7 +214,7 @@ pub fn Sampler.is_warming_up(self) -> Bool { @run.progress.is_warming_up() }
 pub fn Sampler.ladder(self) -> Ladder { @run.progress.ladder }
 
 pub fn Sampler.report(self) -> Report {
-  claim if result.evidence is not none {
+  claim if result.evidence is not none or not result.thin_means.is_empty() {
     @model.has_draws() and @run.progress.since_warm_up() >= 100
   }
 
@@ -218,6 +222,8 @@ pub fn Sampler.report(self) -> Report {
   claim if result.evidence is not none and @run.progress.estimator is some(estimator) {
     every step in 0..@run.points.size { not estimator.is_thin(step) }
   }
+
+  claim result.evidence is none or result.thin_means.is_empty()
 
   chains = List.filled_by(@run.points.size, chain => {
     var moves = Map<Text, Acceptance>()
@@ -229,12 +235,14 @@ pub fn Sampler.report(self) -> Report {
   })
 
   tally = @run.progress.tally
+  estimate = @run.progress.estimator?.estimate() else Estimate {}
   Report {
     chains,
     swaps: tally.swaps,
     round_trips: tally.round_trips,
     draws: tally.draws,
-    evidence: @run.progress.estimator?.estimate(),
+    evidence: estimate.evidence,
+    thin_means: estimate.thin_means,
   }
 }
 

@@ -26,7 +26,8 @@ fn coin(spread: F64) -> Sampler<F64> {
 fn evidence_for(spread: F64) -> Evidence {
   var sampler = coin(spread)
   sampler.run_until(100_000)
-  sampler.report().evidence else panic("no draw had any weight")
+  report = sampler.report()
+  report.evidence else panic("there's no evidence, and the thin means are {report.thin_means}")
 }
 
 // The true values come from integrating the likelihood.

@@ -1,7 +1,7 @@
 // Compares the package with a plain version of the textbook algorithm, which works with the weights
 // themselves and not their logs. It draws the same random numbers, so the runs must match exactly.
 import random
-import tempering { Ladder, Model, Move, Proposal, Sampler, Settings }
+import tempering { Ladder, Model, Move, Proposal, Sampler, Settings, ThinMean }
 
 // Five states. A move from state i picks state j by the shares in row i of its table.
 type Weights = [u8; 5]
@@ -212,6 +212,17 @@ fn is_thin(numbers: [F64]) -> Bool {
   numbers.sum(number => number / largest) < 20.0
 }
 
+fn PlainRun.thin_means(self) -> List<ThinMean> {
+  means = @means() else return []
+  var thin = List<ThinMean>()
+  for chain in 1..@travelers.size {
+    if is_thin(means[chain - 1]) { thin.push(:chain(chain)) }
+  }
+
+  if is_thin(means[means.size - 1]) { thin.push(:draws) }
+  thin
+}
+
 fn PlainRun.evidence(self) -> F64? {
   var product = 1.0
   for numbers in try @means() {
@@ -303,6 +314,7 @@ fn expect_same(sampler: Sampler<Int>, plain: PlainRun) {
     expect (swaps.tried, swaps.accepted) == plain.counts(chain, "swap")
   }
 
+  expect report.thin_means == plain.thin_means()
   if plain.evidence() is some(expected) {
     expect report.evidence is some(evidence) and (evidence.log_value - expected.ln()).abs() < 1e-9
   } else {
