@@ -206,3 +206,44 @@ test "samples follow the weights for any keep_every, even if no move is rejected
     expect (share - weight_in(ring, state) / F64(2 * ring.sum())).abs() < 0.05
   }
 }
+
+// A state beside the ring, with a link to state 0 that's too weak ever to be followed back. A chain
+// that starts there waits a random time to leave, and so falls out of step with the others.
+const porch = -1
+const porch_strength = 1e-30
+
+fn porch_log_weight(state: Int, ring: Ring) -> F64 {
+  if state == porch { (2.0 * porch_strength).ln() } else { ring_log_weight(state, ring) }
+}
+
+fn leave_porch(from: Int, edit rng: random.Rng, ring: Ring) -> Proposal<Int>? {
+  if from != porch { return follow_link(from, edit rng, ring) }
+  if rng.chance(0.5) { return none }
+  log_backward = (porch_strength / weight_in(ring, 0)).ln()
+  Proposal { state: 0, log_forward: 0.5.ln(), log_backward }
+}
+
+type SeveralChains = Int where 1 <= it <= 9
+
+test "samples follow the weights for any keep_every and chains, even if they fall out of step" (
+  ring: Ring,
+  chains: SeveralChains,
+  drawn: ShortInterval,
+  more_warm_up: u8,
+  seed: Int,
+) {
+  set_time_limit(120s)
+
+  // The weights are all in the prior, so every swap is accepted, as is every move on the ring. The
+  // states then go round the ladder in a fixed time, which the second keep_every keeps pace with.
+  move = Move<Int> { name: "follow a link", propose: leave_porch(_, _, ring) }
+  model = Model<Int>.with_prior(porch_log_weight(_, ring), any_count, [move])
+  keep_every = each<Interval>(drawn, chains)
+  settings = Settings { ..with_chains(chains, keep_every), warm_up: 50 + Int(more_warm_up) }
+  var sampler = Sampler<Int>.new(model, porch, random.new(seed), settings)
+  sampler.run_until(4000)
+  for state in 0..ring.size {
+    share = F64(sampler.samples().count(sample => sample == state)) / 4000.0
+    expect (share - weight_in(ring, state) / F64(2 * ring.sum())).abs() < 0.1
+  }
+}
