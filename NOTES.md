@@ -8,9 +8,9 @@ warm-up's last sweep is made, even if no sample has been kept yet. Someone who o
 after that needs a copy or a checkpoint from before.
 
 ## Rules that must always hold
-1. In the long run, each state turns up in my samples in proportion to its weight, however often I keep
-   a sample. With two parts, that's its prior times its likelihood. The one exception is a run that
-   was saved before chains had rests, where rule 6 wins.
+1. In the long run, each state turns up in my samples in proportion to its weight, whatever my
+   `keep_every` and number of chains. With two parts, that's its prior times its likelihood. The one
+   exception is a run that an earlier version began without rests, where rule 6 wins.
 2. Every sample is the state of the chain at temperature 1.
 3. A rejected move leaves its chain where it was, and that state is sampled again.
 4. No chain is ever in a state of zero weight, and a proposal or a fresh draw of one never ends my run.
@@ -34,9 +34,9 @@ after that needs a copy or a checkpoint from before.
   warm-up has ended.
 - Tuning never gives the starting ladder back, even if that was the better one.
 - If tuning would make two temperatures equal by rounding, that round leaves the ladder as it was.
-- With an even `keep_every`, chains rest during warm-up too. Each rests independently of the others,
+- With a `keep_every` above 1, chains rest during warm-up too. Each rests independently of the others,
   still takes part in swaps, and on average tries a move in at least nine sweeps of ten.
-- With an odd `keep_every`, no chain rests, and a seed gives the run that it gave in the first version.
+- With a `keep_every` of 1, no chain rests, and a seed gives the run that it gave in the first version.
 - A ladder may be the single temperature 1. That's plain Metropolis-Hastings, with no round trips.
 - A round trip counts only if all of it came after warm-up. A state that starts in the hottest chain
   has begun one.

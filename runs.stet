@@ -9,10 +9,12 @@ import ./tuning { Round, ends_round, rebalance }
 
 pub type Interval = Int where it >= 1
 
-// Moves that are never rejected can take a chain back and forth between two halves of the states,
-// and an even keep_every would only ever see one half. So in such a run, each chain rests with this
-// chance in each sweep, and tries no move. Reversible moves can't keep to any longer cycle, so an
-// odd keep_every needs no rests.
+// Moves that are never rejected can take a state back and forth between two halves of the states,
+// so that every second sweep finds it in the same half. An even keep_every would only see that
+// half. So can an odd one, if swaps that are never rejected bring the state back to the coldest
+// chain like clockwork. So unless every sweep is kept, each chain rests with this chance in each
+// sweep, and tries no move. Keeping every sweep needs no rests, since a state stays in the coldest
+// chain for at least two in a row.
 //
 // More rests even out the halves sooner, but a chain has to try a move in nine sweeps of ten.
 // Another value would change the runs that users have saved.
@@ -25,8 +27,8 @@ pub data Settings {
   ladder: Ladder,
   // How many sweeps to make before any sample is kept.
   warm_up: Size = 2000,
-  // How many sweeps to make for each sample after that. If it's even, a chain sometimes rests for a
-  // sweep, and tries no move.
+  // How many sweeps to make for each sample after that. If it's above 1, a chain sometimes rests
+  // for a sweep, and tries no move.
   keep_every: Interval = 1,
 }
 
@@ -45,8 +47,8 @@ WarmUpError is Shown {
 internal type Progress {
   pub readonly warm_up: Size,
   keep_every: Interval,
-  // This is saved, and not worked out from keep_every, since a checkpoint from the first version
-  // has to go on without rests.
+  // This is saved, and not worked out from keep_every, since a run that an earlier version began
+  // without rests has to go on without them.
   has_rests: Bool = false,
   pub readonly ladder: Ladder,
   pub readonly sweeps: Size = 0,
@@ -90,7 +92,7 @@ internal spec fn Progress.is_start_of(self, settings: Settings) -> Bool {
     and identical(@ladder, settings.ladder)
     and @warm_up == settings.warm_up
     and @keep_every == settings.keep_every
-    and @has_rests == (settings.keep_every % 2 == 0)
+    and @has_rests == (settings.keep_every > 1)
 }
 
 internal type Run<State: Owned, Rng: Generator> {
@@ -119,7 +121,7 @@ internal fn Run.new<State: Owned + Copy, Rng: Generator>(
   progress = Progress {
     warm_up: settings.warm_up,
     keep_every: settings.keep_every,
-    has_rests: settings.keep_every % 2 == 0,
+    has_rests: settings.keep_every > 1,
     ladder: settings.ladder,
     tally: Tally.new(chains, model.moves.size),
     round: Round.new(chains - 1),

@@ -162,14 +162,6 @@ const older_base64: List<Text> = [
   "1+4/v8BJts048L/O0rVRu2zyvyNdaoeA6eQ/FkE5O5Kl8b/X9W+AoD7wP/EAhlQ1Jg==",
 ]
 
-test "it's the same run if an older version saved it before the call" {
-  saved = codec.from_base64(older_base64.join("")) else panic("it's base64")
-  var sampler = Sampler<F64>.resume(model(), saved)
-  expect sampler.sweeps() == 1600 and sampler.warm_up() == 2000
-  sampler.lengthen_warm_up(5000)
-  expect_same_at(1000, sampler, lengthened_late())
-}
-
 // The last version that skipped no adjustment saved that run as the same bytes, and as these once
 // it was lengthened to 5,000.
 const older_lengthened_base64: List<Text> = [

@@ -48,21 +48,15 @@ test "with an odd keep_every, moves that are never rejected still give every ord
   expect counts.size == 24 and counts.all(count => 850 < count < 1150)
 }
 
-test "with an odd keep_every, a seed gives the run that it gave in the first version" {
-  (chains, keep_every, samples_checksum, round_trips) = each(
-    (1, 1, 3481951607, 0),
-    (1, 3, 4256592142, 0),
-    (2, 1, 2919193932, 11_999),
-    (2, 3, 2723492325, 35_999),
-    (3, 1, 36279443, 11_998),
-    (3, 3, 2832296060, 35_998),
-  )
+test "with a keep_every of 1, a seed gives the run that it gave in the first version" {
+  (chains, samples_checksum, round_trips) =
+    each((1, 3481951607, 0), (2, 2919193932, 11_999), (3, 36279443, 11_998))
 
-  var sampler = order_sampler(chains, keep_every)
+  var sampler = order_sampler(chains, 1)
   sampler.run_until(24_000)
   report = sampler.report()
   expect checksum(sampler.samples()) == samples_checksum and report.round_trips == round_trips
-  expect report.chains.all(chain => chain.moves["trade"].tried == 24_000 * keep_every)
+  expect report.chains.all(chain => chain.moves["trade"].tried == 24_000)
 }
 
 // The first version saved `order_sampler(3, 10)` as this, before its first sweep.
@@ -114,12 +108,13 @@ test "with an even keep_every, every order gets its share too" {
 }
 
 test "each chain still tries a move in nine sweeps of ten, wherever the run is stopped" {
-  var straight = order_sampler(3, 10), resumed = copy straight
+  keep_every = each(3, 10)
+  var straight = order_sampler(3, keep_every), resumed = copy straight
   straight.run_until(24_000)
-  expect straight.sweeps() == 242_000
+  expect straight.sweeps() == 2000 + 24_000 * keep_every
   for chain in straight.report().chains {
     trades = chain.moves["trade"]
-    expect trades.tried >= 216_000 and trades.accepted == trades.tried
+    expect trades.tried >= 21_600 * keep_every and trades.accepted == trades.tried
   }
 
   for stop in [1, 2000, 2005] {

@@ -163,7 +163,7 @@ fn PlainRun.tune(edit self) {
 
 fn PlainRun.sweep(edit self) {
   for chain in 0..@travelers.size {
-    rests = @settings.keep_every % 2 == 0 and @rng.float() < 0.09
+    rests = @settings.keep_every != 1 and @rng.float() < 0.09
     if not rests { @try_move(chain) }
   }
 
