@@ -15,9 +15,9 @@ fn model() -> Model<F64> {
 }
 
 // README.md's first example.
-fn peaks(warm_up: Size, keep_every: Interval = 1) -> Sampler<F64> {
+fn peaks(warm_up: Size, keep_every: Interval = 1, seed: Int = 7) -> Sampler<F64> {
   settings = Settings { ladder: Ladder.geometric(6, 40.0), warm_up, keep_every }
-  Sampler<F64>.new(model(), 1.0, random.new(7), settings)
+  Sampler<F64>.new(model(), 1.0, random.new(seed), settings)
 }
 
 fn advance_to(edit sampler: Sampler<F64>, sweeps: Int) {
@@ -91,7 +91,33 @@ test "tuning, the counts and the samples follow the new length" {
     }
   }
 
-  expect tuned_in == [1875, 3750]
+  expect tuned_in == [3750]
+}
+
+test "a slightly longer warm-up doesn't spoil a good ladder" {
+  set_time_limit(120s)
+  var sampler = peaks(2000, seed: each(1..=40))
+  sampler.advance(1500)
+  sampler.lengthen_warm_up(2001)
+  sampler.run_until(100_000)
+  report = sampler.report()
+  for swaps in report.swaps { expect swaps.rate() is some(rate) and rate > 0.7 }
+  expect report.round_trips > 16_000
+}
+
+test "an adjustment is skipped just if it would use fewer than a third of the run's sweeps" {
+  (sweeps, warm_up, expected) = each<(Int, Int, List<Int>)>(
+    (1500, 2001, []),
+    (1500, 2998, []),
+    (1500, 2999, [2250]),
+    (1500, 3000, [2250]),
+    (1499, 2001, [1501]),
+  )
+
+  var sampler = peaks(2000)
+  sampler.advance(sweeps)
+  sampler.lengthen_warm_up(warm_up)
+  expect later_adjustments(edit sampler) == expected
 }
 
 test "a shorter warm-up is refused, the same one succeeds, and neither changes anything" {
@@ -144,7 +170,7 @@ test "it's the same run if it's resumed just before the call" {
 
 test "it's the same run if it's resumed after the call" {
   var stopped = lengthened_late()
-  advance_to(edit stopped, each(1600, 3000))
+  advance_to(edit stopped, each(1600, 1875, 3000))
   sampler = resumed(stopped)
   expect sampler.warm_up() == 5000
   expect_same_at(1000, sampler, lengthened_late())
