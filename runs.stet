@@ -174,6 +174,11 @@ internal fn Run.sweep<State: Owned + Copy, Rng: Generator>(edit self, model: Mod
 
   claim if not identical(@progress.ladder, old @progress.ladder) { @progress.can_have_just_tuned() }
 
+  // A ladder is only given up on the word of at least a third of the run's sweeps.
+  claim if not identical(@progress.ladder, old @progress.ladder) {
+    old @progress.round.sweeps + 1 >= @progress.sweeps.ceil_div(3)
+  }
+
   // A chain stays where it was unless its move, a draw or a swap is counted as accepted. The last
   // sweep of warm-up is left out, since it clears the counts.
   claim if @progress.sweeps != @progress.warm_up { @only_moved_if_accepted(old self) }

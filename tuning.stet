@@ -9,7 +9,7 @@ const shortest_round = 16
 
 // The sweeps of the current round of tuning, and for each pair of neighbors, the sum of its chances
 // of rejecting a swap. That's less noisy than a count of the rejections.
-internal type Round { sweeps: Size = 0, pub readonly rejections: List<F64> }
+internal type Round { pub readonly sweeps: Size = 0, pub readonly rejections: List<F64> }
 
 pub Round is Bytes
 

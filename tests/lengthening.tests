@@ -120,6 +120,32 @@ test "an adjustment is skipped just if it would use fewer than a third of the ru
   expect later_adjustments(edit sampler) == expected
 }
 
+test "however a warm-up is lengthened, each ladder lasts a third of the run so far" (
+  first: u8,
+  requests: List<(u8, u8)>,
+) {
+  var sampler = peaks(first), changed_in = 0
+  for (wait, more) in requests {
+    // This stops short of the end of warm-up, so that it can still be lengthened.
+    for _ in 0..min(Int(wait), sampler.warm_up() - 1 - sampler.sweeps()) {
+      before = sampler.ladder()
+      sampler.advance(1)
+      if sampler.ladder() == before { continue }
+      expect 2 * sampler.sweeps() >= 3 * changed_in
+      changed_in = sampler.sweeps()
+    }
+
+    if sampler.is_warming_up() { sampler.lengthen_warm_up(sampler.warm_up() + more) }
+  }
+}
+
+test "a run that's never lengthened skips no adjustment" {
+  warm_up = each(0..=300)
+  var sampler = peaks(warm_up)
+  schedule = List.filled_by(8, halvings => (3 * warm_up).ceil_div(4) >> halvings)
+  expect later_adjustments(edit sampler) == schedule.filter(sweep => sweep >= 16).reversed()
+}
+
 test "a shorter warm-up is refused, the same one succeeds, and neither changes anything" {
   var sampler = peaks(2000)
   sampler.advance(each(500, 2000, 2500))

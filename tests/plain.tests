@@ -175,7 +175,8 @@ fn PlainRun.sweep(edit self) {
   @note_ends()
   @sweeps += 1
   @rejections.push(List.filled_by(@travelers.size - 1, pair => 1.0 - @swap_chance(pair)))
-  if is_tuning_due(@sweeps, @settings.warm_up) { @tune() }
+  is_skipped = F64(@rejections.size) < F64(@sweeps) / 3.0
+  if is_tuning_due(@sweeps, @settings.warm_up) and not is_skipped { @tune() }
 
   since_warm_up = @sweeps - @settings.warm_up
   if since_warm_up == 0 { @start_counting() }
