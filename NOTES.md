@@ -29,7 +29,8 @@ after that needs a copy or a checkpoint from before.
   warm-up of 20 sweeps or fewer doesn't tune at all.
 - A warm-up that's still going can be lengthened, any number of times. That changes its length and
   nothing else. Tuning then follows the new length's schedule, and doesn't make up for adjustments
-  that would have come earlier. Each uses every sweep since the one before, even if that's just one.
+  that would have come earlier. Each uses every sweep since the last one that was made, and is skipped
+  if that's fewer than a third of the run's sweeps. A run that an earlier version began skips none.
 - Asking for the present length of warm-up succeeds, and a shorter one fails as shorter, even after
   warm-up has ended.
 - Tuning never gives the starting ladder back, even if that was the better one.

@@ -50,6 +50,8 @@ internal type Progress {
   // This is saved, and not worked out from keep_every, since a run that an earlier version began
   // without rests has to go on without them.
   has_rests: Bool = false,
+  // This is only false in a run that an earlier version began, which has to go on as it would have.
+  extends_short_rounds: Bool = false,
   pub readonly ladder: Ladder,
   pub readonly sweeps: Size = 0,
   pub readonly tally: Tally,
@@ -93,6 +95,7 @@ internal spec fn Progress.is_start_of(self, settings: Settings) -> Bool {
     and @warm_up == settings.warm_up
     and @keep_every == settings.keep_every
     and @has_rests == (settings.keep_every > 1)
+    and @extends_short_rounds
 }
 
 internal type Run<State: Owned, Rng: Generator> {
@@ -122,6 +125,7 @@ internal fn Run.new<State: Owned + Copy, Rng: Generator>(
     warm_up: settings.warm_up,
     keep_every: settings.keep_every,
     has_rests: settings.keep_every > 1,
+    extends_short_rounds: true,
     ladder: settings.ladder,
     tally: Tally.new(chains, model.moves.size),
     round: Round.new(chains - 1),
@@ -167,6 +171,7 @@ internal fn Run.sweep<State: Owned + Copy, Rng: Generator>(edit self, model: Mod
   claim @progress.warm_up == old @progress.warm_up
   claim @progress.keep_every == old @progress.keep_every
   claim @progress.has_rests == old @progress.has_rests
+  claim @progress.extends_short_rounds == old @progress.extends_short_rounds
   claim @progress.ladder.temperatures.last() == (old @progress.ladder).temperatures.last()
   claim if old @progress.sweeps >= @progress.warm_up {
     identical(@progress.ladder, old @progress.ladder)
@@ -174,8 +179,9 @@ internal fn Run.sweep<State: Owned + Copy, Rng: Generator>(edit self, model: Mod
 
   claim if not identical(@progress.ladder, old @progress.ladder) { @progress.can_have_just_tuned() }
 
-  // A ladder is only given up on the word of at least a third of the run's sweeps.
-  claim if not identical(@progress.ladder, old @progress.ladder) {
+  // An adjustment uses at least a third of the run's sweeps, unless an earlier version began it.
+  claim if @progress.extends_short_rounds
+      and not identical(@progress.ladder, old @progress.ladder) {
     old @progress.round.sweeps + 1 >= @progress.sweeps.ceil_div(3)
   }
 
@@ -375,7 +381,8 @@ fn Progress.end_sweep<State: Owned>(
 
   // The last quarter is measured too, since a lengthened warm-up will tune on it.
   @round.record_sweep(colder => swap_chance(@ladder, points, colder))
-  if ends_round(@sweeps, @warm_up) {
+  is_extended = @extends_short_rounds and @round.is_short(@sweeps)
+  if ends_round(@sweeps, @warm_up) and not is_extended {
     @ladder = rebalance(@ladder, @round.rejection_rates())
     @round = Round.new(@round.rejections.size)
   }

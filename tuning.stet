@@ -26,9 +26,13 @@ internal fn Round.record_sweep(edit self, swap_chance: fn(Size) -> F64) {
 
 internal fn Round.rejection_rates(self) -> List<F64> { @rejections.map(sum => sum / F64(@sweeps)) }
 
-// Whether a round ends with this sweep. Rounds double in length, so early ones correct a bad ladder
-// quickly and later ones measure well. The last quarter of warm-up is left for the chains to settle
-// at their final temperatures.
+// Whether the round has fewer than a third of the run's sweeps, and so could spoil a ladder that
+// was tuned on more. Only a lengthened warm-up can have such a round come due.
+internal fn Round.is_short(self, run_sweeps: Size) -> Bool { 3 * @sweeps < run_sweeps }
+
+// Whether a round is due to end with this sweep. Rounds double in length, so early ones correct a
+// bad ladder quickly and later ones measure well. The last quarter of warm-up is left for the
+// chains to settle at their final temperatures.
 internal fn ends_round(sweeps: Size, warm_up: Size) -> Bool {
   claim if result { warm_up - sweeps >= warm_up / 4 and warm_up > 20 }
 
