@@ -1,0 +1,96 @@
+// What README.md says of how deep a checkpoint's states can be.
+import bytes { Bytes }
+import random
+import tempering { Ladder, Model, Move, Proposal, Sampler, Settings }
+
+fn flat<State: Owned>(_state: State) -> F64 { 0.0 }
+
+fn stay<State: Owned>(_state: State, edit _rng: random.Rng) -> Proposal<State>? { none }
+
+fn staying<State: Owned>() -> Model<State> {
+  Model<State>.new(flat<State>, [Move { name: "stay", propose: stay<State> }])
+}
+
+fn with_samples<State: Owned + Copy>(samples: Size, take state: State) -> Sampler<State> {
+  settings = Settings { ladder: Ladder.geometric(2, 4.0), warm_up: 0 }
+  var sampler = Sampler<State>.new(staying<State>(), state, random.new(1), settings)
+  sampler.run_until(samples)
+  sampler
+}
+
+// Neither of these can contain itself, so they take no levels.
+data Garden is Bytes { tree: Tree }
+data Leaf { size: Int }
+
+type Tree =
+  | leaf(Leaf)
+  | stem(Tree)
+  | node(Pair)
+  | bush(Map<Int, List<(Int, Frozen<Tree>?)>>)
+  | thicket(List<Box<Pair>>)
+  | graft(Graft)
+
+data Pair { left: Tree, right: Tree }
+
+type Graft { trees: List<Tree> }
+
+Graft is StandIn {
+  fn stand_in(self) -> List<Tree> { copy @trees }
+  fn from_stand_in(take trees: List<Tree>) -> Graft? { Graft { trees } }
+}
+
+const leaf = Tree.leaf(Leaf { size: 1 })
+
+// A way to hold a tree in a larger one, and the levels that README.md counts for it.
+table Layer | levels: Int {
+  stem      | 1
+  node      | 3
+  bush      | 1
+  thicket   | 3
+  graft     | 1
+}
+
+fn Layer.around(self, take tree: Tree) -> Tree {
+  match self {
+    :stem => :stem(tree)
+    :node => :node(Pair { left: leaf, right: tree })
+    :bush => {
+      var branches = Map<Int, List<(Int, Frozen<Tree>?)>>()
+      branches[0] = [(0, Frozen.of(tree))]
+      :bush(branches)
+    }
+    :thicket => :thicket([Box.of(Pair { left: tree, right: leaf })])
+    :graft => :graft(Graft { trees: [tree] })
+  }
+}
+
+fn garden_of(layers: [Layer]) -> Garden {
+  var tree = copy leaf
+  for layer in layers { tree = layer.around(tree) }
+  Garden { tree }
+}
+
+fn expect_deepest(layers: [Layer], one_more: Layer) {
+  garden = garden_of(layers)
+  saved = with_samples(1, garden).checkpoint()
+  expect Sampler<Garden>.resume(staying<Garden>(), saved).samples() == [garden]
+  expect with_samples(1, garden_of(layers + [one_more])).checkpoint() fails TooDeep {}
+}
+
+test "85 cases that each hold a record can be saved, and 86 can't" {
+  expect_deepest(List.filled(85, Layer.node), :node)
+}
+
+test "any mix can be saved up to 256 levels, and no deeper" (drawn: List<Layer>, repeats: u8) {
+  // The leaf's case is one level, and stems make up whatever the drawn layers leave.
+  var layers = List<Layer>(), room = 255
+  for _ in 0..repeats {
+    for layer in drawn {
+      if layer.levels > room { continue }
+      layers.push(layer)
+      room -= layer.levels
+    }
+  }
+
+  expect_deepest(layers + List.filled(room, Layer.stem), :stem)
+}
