@@ -1,4 +1,4 @@
-// What README.md says of how deep a checkpoint's states can be.
+// What README.md says of how deep a checkpoint's states can be, and of how large it gets.
 import bytes { Bytes }
 import random
 import tempering { Ladder, Model, Move, Proposal, Sampler, Settings }
@@ -93,4 +93,27 @@ test "any mix can be saved up to 256 levels, and no deeper" (drawn: List<Layer>,
   }
 
   expect_deepest(layers + List.filled(room, Layer.stem), :stem)
+}
+
+data Pick is Bytes { position: Int, prices: Frozen<List<F64>> }
+
+fn by_price(position: Int, prices: [F64]) -> F64 { -prices[position] }
+
+fn many_prices() -> List<F64> { List.filled_by(10_000, i => F64(i)) }
+
+test "a table that states share is saved once for each chain and untaken sample" {
+  var sampler = with_samples(100, Pick { position: 0, prices: Frozen.of(many_prices()) })
+  expect sampler.checkpoint().size / 80_000 == 102
+  _ = sampler.take_samples()
+  expect sampler.checkpoint().size / 80_000 == 2
+}
+
+test "a table that's stored with the log weight isn't saved" {
+  model = Model<Int>.new(by_price(_, many_prices()), [Move { name: "stay", propose: stay<Int> }])
+  var sampler =
+    Sampler<Int>.new(model, 0, random.new(1), Settings { ladder: Ladder.of([1.0, 4.0]) })
+  sampler.run_until(1000)
+  saved = sampler.checkpoint()
+  expect saved.size < 2000
+  expect Sampler<Int>.resume(model, saved).samples() == sampler.samples()
 }
