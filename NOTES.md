@@ -1,11 +1,7 @@
 # Notes
 
 ## Open questions about the spec
-**Should a warm-up that has ended be able to start again?** The ticket on longer warm-ups doesn't say.
-It would change temperatures after warm-up, against rule 5, and would drop the samples and evidence so
-far or leave them inside warm-up, against rules 5, 8 and 9. So it's refused from the moment that
-warm-up's last sweep is made, even if no sample has been kept yet. Someone who only sees uneven rates
-after that needs a copy or a checkpoint from before.
+None.
 
 ## Rules that must always hold
 1. In the long run, each state turns up in my samples in proportion to its weight, whatever my
@@ -14,7 +10,8 @@ after that needs a copy or a checkpoint from before.
 2. Every sample is the state of the chain at temperature 1.
 3. A rejected move leaves its chain where it was, and that state is sampled again.
 4. No chain is ever in a state of zero weight, and a proposal or a fresh draw of one never ends my run.
-5. No sample is kept during warm-up, and no temperature changes after it.
+5. No sample is kept during warm-up, and no temperature changes after it. A warm-up that has ended stays
+   ended, even if no sample has been kept yet.
 6. Resuming from a checkpoint gives exactly the run that I'd have had without stopping.
 7. The counts say what happened, and a round trip is only counted when a state has gone from the
    hottest chain to the coldest and back.
