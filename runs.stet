@@ -179,7 +179,7 @@ internal fn Run.sweep<State: Owned + Copy, Rng: Generator>(edit self, model: Mod
 
   claim if not identical(@progress.ladder, old @progress.ladder) { @progress.can_have_just_tuned() }
 
-  // An adjustment uses at least a third of the run's sweeps, unless an earlier version began it.
+  // In a new run, an adjustment uses at least a third of all the sweeps so far.
   claim if @progress.extends_short_rounds
       and not identical(@progress.ladder, old @progress.ladder) {
     old @progress.round.sweeps + 1 >= @progress.sweeps.ceil_div(3)
