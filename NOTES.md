@@ -16,38 +16,21 @@ None.
 7. The counts say what happened, and a round trip is only counted when a state has gone from the
    hottest chain to the coldest and back.
 8. No sample is lost before I take it, and a call that fails leaves the run at its last whole sweep.
-9. The evidence counts each sweep after warm-up exactly once, however I stop, resume or take samples.
-   A failed sweep adds nothing.
+   That includes the generator, so trying again fails in the same way.
+9. The evidence counts each whole sweep after warm-up exactly once, however I stop, resume or take
+   samples.
 10. I'm never given an evidence that rests on a thin mean, whichever version saved the run.
 
 ## Other rules that a user would notice
-- Every chain starts in the one state that the user gives. A start of zero weight is refused.
-- The last quarter of warm-up doesn't tune, so that the chains settle at their final temperatures. A
-  warm-up of 20 sweeps or fewer doesn't tune at all.
-- A warm-up that's still going can be lengthened, any number of times. That changes its length and
-  nothing else. Tuning then follows the new length's schedule, and doesn't make up for adjustments
-  that would have come earlier. Each uses every sweep since the last one that was made, and is skipped
-  if that's fewer than a third of the run's sweeps. A run that an earlier version began skips none.
-- Asking for the present length of warm-up succeeds, and a shorter one fails as shorter, even after
-  warm-up has ended.
+SPEC.md and README.md give the rest.
+- A warm-up of 20 sweeps or fewer doesn't tune at all.
 - Tuning never gives the starting ladder back, even if that was the better one.
-- If tuning would make two temperatures equal by rounding, that round leaves the ladder as it was.
-- With a `keep_every` above 1, chains rest during warm-up too. Each rests independently of the others,
-  still takes part in swaps, and on average tries a move in at least nine sweeps of ten.
-- With a `keep_every` of 1, no chain rests, and a seed gives the run that it gave in the first version.
+- If an adjustment would make two temperatures equal by rounding, it leaves the ladder as it was.
 - A ladder may be the single temperature 1. That's plain Metropolis-Hastings, with no round trips.
 - A round trip counts only if all of it came after warm-up. A state that starts in the hottest chain
   has begun one.
-- A proposal with no way back (a `log_backward` of minus infinity) is rejected. Any other odds that
-  aren't finite are a failure, unless the state has zero weight.
-- After a proposal of zero weight, the run goes on just as if the move had returned none, even if it
-  was resumed from the first version's checkpoint.
-- After a failure the generator is back where it was, so trying again fails in the same way.
-- A bad log prior is a failure even where the likelihood would be zero, since that isn't called.
-- A fresh draw of zero prior counts as tried, though the evidence leaves it out. The chains' states in
-  that sweep still count.
-- Without fresh draws, the report says that none were tried.
-- The standard error is that of the log of the evidence.
+- A fresh draw of zero prior counts as tried, and the chains' states in that sweep still count toward
+  the evidence. Without fresh draws, the report says that none were tried.
 - Thin means are listed by chain, coldest first, with the draws' last.
 - Twenty equal numbers aren't thin. Where unequal ones make the largest a twentieth of their sum to
   within rounding, the mean may count as either.
