@@ -3,21 +3,11 @@
 import codec
 import random
 import tempering { Ladder, Model, Move, Proposal, Sampler, Settings }
+import ./fixtures/peaks { peaks, peaks_model }
 import ./recorded { checksum, counts }
 
-fn log_weight(x: F64) -> F64 { -40.0 * (x * x - 1.0).powi(2) }
-
-fn nudge(x: F64, edit rng: random.Rng) -> Proposal<F64>? {
-  Proposal { state: x + 0.2 * rng.normal() }
-}
-
-fn model() -> Model<F64> {
-  Model<F64>.new(log_weight, [Move { name: "nudge", propose: nudge }])
-}
-
 test "README.md's first example gives what it always has" {
-  settings = Settings { ladder: Ladder.geometric(6, 40.0), warm_up: 2000 }
-  var sampler = Sampler<F64>.new(model(), 1.0, random.new(7), settings)
+  var sampler = peaks()
   sampler.run_until(100_000)
   expect sampler.samples().count(x => x < 0.0) == 49_894 and sampler.report().round_trips == 16_329
   expect checksum(sampler.samples()) == 2048116367
@@ -25,8 +15,7 @@ test "README.md's first example gives what it always has" {
 
 test "so does that example with an even keep_every" {
   (keep_every, samples_checksum, round_trips) = each((2, 3173926546, 284), (10, 174944313, 1527))
-  settings = Settings { ladder: Ladder.geometric(6, 40.0), keep_every }
-  var sampler = Sampler<F64>.new(model(), 1.0, random.new(7), settings)
+  var sampler = peaks(2000, keep_every)
   sampler.run_until(1000)
   expect checksum(sampler.samples()) == samples_checksum
   expect checksum(sampler.ladder().temperatures) == 2481610128
@@ -69,9 +58,9 @@ const every_tenth_warm: List<Text> = [
 // Saves the run again on the way, since that mustn't change it either.
 fn finish(base64: [Text]) -> Sampler<F64> {
   saved = codec.from_base64(base64.join("")) else panic("it's base64")
-  var sampler = Sampler<F64>.resume(model(), saved)
+  var sampler = Sampler<F64>.resume(peaks_model(), saved)
   sampler.advance(100)
-  sampler = Sampler<F64>.resume(model(), sampler.checkpoint())
+  sampler = Sampler<F64>.resume(peaks_model(), sampler.checkpoint())
   sampler.run_until(1000)
   sampler
 }

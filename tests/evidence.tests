@@ -3,9 +3,8 @@ import crc
 import math { pi }
 import random
 import tempering { Ladder, Model, Move, Proposal, Sampler, Settings }
-import ./examples {
-  Word, die_likelihood, die_prior, die_sampler, drawn_words, rolled_die, word_sampler,
-}
+import ./fixtures/dice { die_likelihood, die_prior, die_sampler, rolled_die }
+import ./fixtures/words { Word, drawn_words, word_sampler }
 
 fn cauchy(x: F64) -> F64 { -(1.0 + x * x).ln() }
 

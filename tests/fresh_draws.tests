@@ -1,10 +1,10 @@
 // Fresh draws from the prior, which are offered to the hottest chain.
 import random
 import tempering { Ladder, Model, Sampler, Settings, ZeroWeightStart }
-import ./examples {
-  die_likelihood, die_prior, die_sampler, drawn_words, giving_up, on_face, rolled_die,
-  share_of_short, shifted, word_sampler, zero,
+import ./fixtures/dice {
+  die_likelihood, die_prior, die_sampler, giving_up, on_face, rolled_die, shifted, zero,
 }
+import ./fixtures/words { drawn_words, share_of_short, word_sampler }
 
 test "fresh draws bring the share of short words closer, and give their evidence" {
   set_time_limit(120s)

@@ -2,23 +2,8 @@
 import codec
 import random
 import tempering { Interval, Ladder, Model, Move, Proposal, Report, Sampler, Settings, WarmUpError }
+import ./fixtures/peaks { peaks, peaks_model }
 import ./recorded { checksum, counts }
-
-fn log_weight(x: F64) -> F64 { -40.0 * (x * x - 1.0).powi(2) }
-
-fn nudge(x: F64, edit rng: random.Rng) -> Proposal<F64>? {
-  Proposal { state: x + 0.2 * rng.normal() }
-}
-
-fn model() -> Model<F64> {
-  Model<F64>.new(log_weight, [Move { name: "nudge", propose: nudge }])
-}
-
-// README.md's first example.
-fn peaks(warm_up: Size, keep_every: Interval = 1, seed: Int = 7) -> Sampler<F64> {
-  settings = Settings { ladder: Ladder.geometric(6, 40.0), warm_up, keep_every }
-  Sampler<F64>.new(model(), 1.0, random.new(seed), settings)
-}
 
 fn advance_to(edit sampler: Sampler<F64>, sweeps: Int) {
   sampler.advance(sweeps - sampler.sweeps())
@@ -183,7 +168,7 @@ test "a refusal says why" {
 }
 
 fn resumed(sampler: Sampler<F64>) -> Sampler<F64> {
-  Sampler<F64>.resume(model(), sampler.checkpoint())
+  Sampler<F64>.resume(peaks_model(), sampler.checkpoint())
 }
 
 test "it's the same run if it's resumed just before the call" {
@@ -229,7 +214,7 @@ const older_lengthened_base64: List<Text> = [
 test "an older checkpoint that's lengthened goes on as it would have, even if it's saved again" {
   base64 = each(older_base64, older_lengthened_base64)
   saved = codec.from_base64(base64.join("")) else panic("it's base64")
-  var sampler = resumed(Sampler<F64>.resume(model(), saved))
+  var sampler = resumed(Sampler<F64>.resume(peaks_model(), saved))
   expect sampler.sweeps() == 1600
   expect sampler.warm_up() == if base64 == older_base64 { 2000 } else { 5000 }
   sampler.lengthen_warm_up(5000)
@@ -268,7 +253,7 @@ fn even_out(edit sampler: Sampler<F64>, longest: Size) {
 
 test "README.md's advice evens out the swaps of a warm-up that was too short" {
   settings = Settings { ladder: Ladder.of([1.0, 1.1, 1.2, 1.3, 1.4, 40.0]), warm_up: 20 }
-  var short = Sampler<F64>.new(model(), 1.0, random.new(7), settings), lengthened = copy short
+  var short = Sampler<F64>.new(peaks_model(), 1.0, random.new(7), settings), lengthened = copy short
   even_out(edit lengthened, 200_000)
   short.run_until(20_000)
   lengthened.run_until(20_000)

@@ -1,7 +1,7 @@
 // Runs whose evidence may rest on just a few of its numbers.
 import random
 import tempering { Evidence, Ladder, Model, Move, Proposal, Report, Sampler, Settings }
-import ./examples { giving_up, zero }
+import ./fixtures/dice { giving_up, zero }
 import ./recorded { checksum, counts }
 
 // Ten readings are 0.04, -0.04, 0.04 and so on. Either each has its own mean, or all share one.

@@ -1,9 +1,11 @@
 // Models with a prior and a likelihood, and no fresh draws.
 import random
 import tempering { Ladder, Model, ModelError, Move, Proposal, Sampler, Settings, ZeroWeightStart }
-import ./examples {
-  Faces, Word, die_likelihood, die_prior, die_sampler, giving_up, on_face, share_of_short, shifted,
-  within_prior, word_likelihood, word_moves, word_prior, word_sampler, zero,
+import ./fixtures/dice {
+  Faces, die_likelihood, die_prior, die_sampler, giving_up, on_face, shifted, within_prior, zero,
+}
+import ./fixtures/words {
+  Word, share_of_short, word_likelihood, word_moves, word_prior, word_sampler,
 }
 
 test "a prior that isn't flattened keeps the hot chains near the short words" {
