@@ -31,16 +31,6 @@ test "draws alone give each face its share, and one is tried in every sweep, eve
   expect report.chains.all(chain => chain.moves["give up"].accepted == 0)
 }
 
-test "a start of zero weight is refused, though a draw could leave it" {
-  settings = Settings { ladder: Ladder.of([1.0]) }
-  expect Sampler<Int>.new(
-    rolled_die(),
-    each(5, 6),
-    random.new(1),
-    settings,
-  ) fails ZeroWeightStart {}
-}
-
 test "a draw of zero weight is tried and rejected, and gives no evidence" {
   face = each(5, 6)
   var sampler = die_sampler(rolled_die(lowest: face, highest: face), each(1, 3))

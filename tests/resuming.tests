@@ -4,6 +4,7 @@ import codec
 import crc
 import random
 import tempering { Generator, Ladder, Model, Move, Proposal, Sampler, Settings }
+import ./fixtures/peaks { peaks }
 
 fn two_wells(x: F64, depth: F64) -> F64 { -depth * (x * x - 1.0).powi(2) }
 
@@ -41,6 +42,14 @@ test "no sample is lost or repeated, wherever the stops are" (seed: Int, stops: 
 
   expect taken + resumed.take_samples() == straight.take_samples()
   expect resumed.checkpoint() == straight.checkpoint()
+}
+
+test "advancing by no sweeps leaves the checkpoint as it was" {
+  var sampler = peaks()
+  sampler.advance(each(0, 1500, 2000, 2001))
+  saved = sampler.checkpoint()
+  sampler.advance(0)
+  expect sampler.checkpoint() == saved
 }
 
 fn saved_midway() -> List<u8> {

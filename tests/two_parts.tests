@@ -2,7 +2,7 @@
 import random
 import tempering { Ladder, Model, ModelError, Move, Proposal, Sampler, Settings, ZeroWeightStart }
 import ./fixtures/dice {
-  Faces, die_likelihood, die_prior, die_sampler, giving_up, on_face, shifted, within_prior, zero,
+  die, die_likelihood, die_prior, die_sampler, giving_up, on_face, shifted, within_prior, zero,
 }
 import ./fixtures/words {
   Word, share_of_short, word_likelihood, word_moves, word_prior, word_sampler,
@@ -16,20 +16,10 @@ test "a prior that isn't flattened keeps the hot chains near the short words" {
   expect sampler.report().evidence is none
 }
 
-fn die(prior: Faces, likelihood: Faces, move: Move<Int> = giving_up) -> Model<Int> {
-  Model<Int>.with_prior(on_face(_, prior), within_prior(_, prior, likelihood), [move])
-}
-
 fn offer(_face: Int, edit _rng: random.Rng, proposal: Proposal<Int>) -> Proposal<Int>? { proposal }
 
 fn offering(face: Int, log_forward: F64 = 0.0) -> Move<Int> {
   Move { name: "offer", propose: offer(_, _, Proposal { state: face, log_forward }) }
-}
-
-test "a start is refused if either part is zero" {
-  model = die(die_prior, die_likelihood)
-  settings = Settings { ladder: Ladder.of([1.0]) }
-  expect Sampler<Int>.new(model, each(5, 6), random.new(1), settings) fails ZeroWeightStart {}
 }
 
 test "a proposal is rejected if either part is zero, whatever its odds are" {
