@@ -1,4 +1,4 @@
-// Generators and targets that several modules' tests use.
+// Generators, targets and moves that tests share. Larger models are in tests/fixtures.
 import random
 import ./generators { Generator }
 import ./models { Model, Move, Proposal }
@@ -17,6 +17,16 @@ pub const luckiest = Constant { bits: 0 }
 pub const unluckiest = Constant { bits: u64.max_value() }
 
 pub const halfway = Constant { bits: 1 << 63 }
+
+// The log of a weight, prior or likelihood that favors no state.
+pub fn flat<State: Owned>(_state: State) -> F64 { 0.0 }
+
+fn give_up<State: Owned, Rng: Generator>(_state: State, edit _rng: Rng) -> Proposal<State>? { none }
+
+// A move that returns none, and so is always rejected.
+pub fn giving_up<State: Owned, Rng: Generator>() -> Move<State, Rng> {
+  Move { name: "give up", propose: give_up<State, Rng> }
+}
 
 // A target over the positions of a list. Every other number has zero weight.
 pub fn listed(state: Int, weights: [F64]) -> F64 { (weights.get(state) else 0.0).ln() }

@@ -1,11 +1,8 @@
-import ./helpers { Constant, halfway, listed, luckiest }
-import ./models { Move, Proposal }
-
-fn stay(_state: Int, edit _rng: Constant) -> Proposal<Int>? { none }
+import ./helpers { Constant, giving_up, halfway, listed, luckiest }
 
 // Starts chain i in state i, and returns the chains' states after some sweeps that only swap.
 fn after_swaps(weights: [F64], ladder: Ladder, rng: Constant, sweeps: Int) -> List<Int> {
-  model = Model<Int, Constant>.new(listed(_, weights), [Move { name: "stay", propose: stay }])
+  model = Model<Int, Constant>.new(listed(_, weights), [giving_up()])
   points = List.filled_by(weights.size, i => model.weigh(i) else panic("no weight here is zero"))
   var run = Run { ..Run<Int, Constant>.new(model, points[0], rng, Settings { ladder }), points }
   for _ in 0..sweeps { run.sweep(model) }
@@ -29,7 +26,7 @@ fn extreme(state: Int) -> F64 {
 }
 
 test "a swap's chance is right even at the ends of the floats' range" {
-  model = Model<Int, Constant>.new(extreme, [Move { name: "stay", propose: stay }])
+  model = Model<Int, Constant>.new(extreme, [giving_up()])
   points = [0, 0, 1].map(state => model.weigh(state) else panic("no weight here is zero"))
   ladder = Ladder.of([1.0, F64.from_bits(F64.max_value().bits() - 1), F64.max_value()])
   expect swap_chance(ladder, points, 0) == 1.0 and swap_chance(ladder, points, 1) == 1.0

@@ -1,5 +1,5 @@
 import random
-import ./helpers { follows, listed, step_aside, two_peaks, walk_over }
+import ./helpers { follows, giving_up, listed, step_aside, two_peaks, walk_over }
 
 fn over_two_peaks(settings: Settings, seed: Int = 1) -> Sampler<Int> {
   Sampler<Int>.new(walk_over(two_peaks), 0, random.new(seed), settings)
@@ -115,14 +115,13 @@ test "a failure in run_until leaves the run as it was after its last whole sweep
   expect stopped.advance(1) fails :bad_log_weight(_)
 }
 
-fn stay(state: Int, edit _rng: random.Rng) -> Proposal<Int>? { Proposal { state } }
-
-fn give_up(_state: Int, edit _rng: random.Rng) -> Proposal<Int>? { none }
+// This is always accepted.
+fn repeat_state(state: Int, edit _rng: random.Rng) -> Proposal<Int>? { Proposal { state } }
 
 test "the report counts each chain's moves by name, and starts again after warm-up" {
   model = Model<Int>.new(listed(_, [1.0]), [
-    Move { name: "stay", propose: stay },
-    Move { name: "give up", propose: give_up },
+    Move { name: "repeat", propose: repeat_state },
+    giving_up(),
     Move { name: "fall off", propose: step_aside },
   ])
 
@@ -135,7 +134,7 @@ test "the report counts each chain's moves by name, and starts again after warm-
     expect report.swaps.map(swaps => swaps.tried) == [(counted + 1) / 2, counted / 2]
     for chain in report.chains {
       expect chain.moves.values().sum(count => count.tried) == counted
-      expect chain.moves["stay"].accepted == chain.moves["stay"].tried
+      expect chain.moves["repeat"].accepted == chain.moves["repeat"].tried
       expect chain.moves["give up"].accepted == 0 and chain.moves["fall off"].accepted == 0
     }
   }

@@ -2,18 +2,13 @@
 import bytes { Bytes }
 import random
 import tempering { Ladder, Model, Move, Proposal, Sampler, Settings }
+import /helpers { flat, giving_up }
 
-fn flat<State: Owned>(_state: State) -> F64 { 0.0 }
-
-fn stay<State: Owned>(_state: State, edit _rng: random.Rng) -> Proposal<State>? { none }
-
-fn staying<State: Owned>() -> Model<State> {
-  Model<State>.new(flat<State>, [Move { name: "stay", propose: stay<State> }])
-}
+fn motionless<State: Owned>() -> Model<State> { Model<State>.new(flat<State>, [giving_up()]) }
 
 fn with_samples<State: Owned + Copy>(samples: Size, take state: State) -> Sampler<State> {
   settings = Settings { ladder: Ladder.geometric(2, 4.0), warm_up: 0 }
-  var sampler = Sampler<State>.new(staying<State>(), state, random.new(1), settings)
+  var sampler = Sampler<State>.new(motionless<State>(), state, random.new(1), settings)
   sampler.run_until(samples)
   sampler
 }
@@ -73,7 +68,7 @@ fn garden_of(layers: [Layer]) -> Garden {
 fn expect_deepest(layers: [Layer], one_more: Layer) {
   garden = garden_of(layers)
   saved = with_samples(1, garden).checkpoint()
-  expect Sampler<Garden>.resume(staying<Garden>(), saved).samples() == [garden]
+  expect Sampler<Garden>.resume(motionless<Garden>(), saved).samples() == [garden]
   expect with_samples(1, garden_of(layers + [one_more])).checkpoint() fails TooDeep {}
 }
 
@@ -109,7 +104,7 @@ test "a table that states share is saved once for each chain and untaken sample"
 }
 
 test "a table that's stored with the log weight isn't saved" {
-  model = Model<Int>.new(by_price(_, many_prices()), [Move { name: "stay", propose: stay<Int> }])
+  model = Model<Int>.new(by_price(_, many_prices()), [giving_up()])
   var sampler =
     Sampler<Int>.new(model, 0, random.new(1), Settings { ladder: Ladder.of([1.0, 4.0]) })
   sampler.run_until(1000)

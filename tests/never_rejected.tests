@@ -4,6 +4,7 @@ import codec
 import crc
 import random
 import tempering { Interval, Ladder, Model, Move, Proposal, Sampler, Settings }
+import /helpers { flat }
 
 type FewChains = Int where 1 <= it <= 4
 type ShortInterval = Int where 1 <= it <= 12
@@ -14,8 +15,6 @@ fn with_chains(chains: Int, keep_every: Interval) -> Settings {
 
 type Order = List<Int>
 
-fn any_order(_order: Order) -> F64 { 0.0 }
-
 // Each trade turns an even permutation into an odd one, or the other way around.
 fn trade_two(order: Order, edit rng: random.Rng) -> Proposal<Order>? {
   var next = copy order
@@ -25,7 +24,7 @@ fn trade_two(order: Order, edit rng: random.Rng) -> Proposal<Order>? {
 }
 
 fn orders() -> Model<Order> {
-  Model<Order>.new(any_order, [Move { name: "trade", propose: trade_two }])
+  Model<Order>.new(flat<Order>, [Move { name: "trade", propose: trade_two }])
 }
 
 fn order_sampler(chains: Int, keep_every: Interval) -> Sampler<Order> {
@@ -126,8 +125,6 @@ test "each chain still tries a move in nine sweeps of ten, wherever the run is s
   expect resumed.samples() == straight.samples() and resumed.report() == straight.report()
 }
 
-fn any_count(_count: Int) -> F64 { 0.0 }
-
 // This can't be undone, but it makes a lone chain's state the number of times that it was called.
 fn count_up(count: Int, edit _rng: random.Rng) -> Proposal<Int>? { Proposal { state: count + 1 } }
 
@@ -135,14 +132,12 @@ test "the report counts just the moves that were really tried" (
   keep_every: ShortInterval,
   seed: Int,
 ) {
-  model = Model<Int>.new(any_count, [Move { name: "count up", propose: count_up }])
+  model = Model<Int>.new(flat<Int>, [Move { name: "count up", propose: count_up }])
   settings = Settings { ..with_chains(1, keep_every), warm_up: 0 }
   var sampler = Sampler<Int>.new(model, 0, random.new(seed), settings)
   sampler.run_until(100)
   expect sampler.samples().last() == sampler.report().chains[0].moves["count up"].tried
 }
-
-fn either_side(_is_heads: Bool) -> F64 { 0.0 }
 
 fn turn_over(is_heads: Bool, edit _rng: random.Rng) -> Proposal<Bool>? {
   Proposal { state: not is_heads }
@@ -150,7 +145,7 @@ fn turn_over(is_heads: Bool, edit _rng: random.Rng) -> Proposal<Bool>? {
 
 test "a coin that's turned over at every move shows heads half of the time" {
   set_time_limit(120s)
-  model = Model<Bool>.new(either_side, [Move { name: "turn over", propose: turn_over }])
+  model = Model<Bool>.new(flat<Bool>, [Move { name: "turn over", propose: turn_over }])
   settings = with_chains(each(1, 2, 3), each(2, 10, 100))
   var sampler = Sampler<Bool>.new(model, true, random.new(1), settings)
   sampler.run_until(24_000)
@@ -232,7 +227,7 @@ test "samples follow the weights for any keep_every and chains, even if they fal
   // The weights are all in the prior, so every swap is accepted, as is every move on the ring. The
   // states then go round the ladder in a fixed time, which the second keep_every keeps pace with.
   move = Move<Int> { name: "follow a link", propose: leave_porch(_, _, ring) }
-  model = Model<Int>.with_prior(porch_log_weight(_, ring), any_count, [move])
+  model = Model<Int>.with_prior(porch_log_weight(_, ring), flat<Int>, [move])
   keep_every = each<Interval>(drawn, chains)
   settings = Settings { ..with_chains(chains, keep_every), warm_up: 50 + Int(more_warm_up) }
   var sampler = Sampler<Int>.new(model, porch, random.new(seed), settings)

@@ -4,6 +4,7 @@ import codec
 import crc
 import random
 import tempering { Generator, Ladder, Model, Move, Proposal, Sampler, Settings }
+import /helpers { flat, giving_up }
 import ./fixtures/peaks { peaks }
 
 fn two_wells(x: F64, depth: F64) -> F64 { -depth * (x * x - 1.0).powi(2) }
@@ -183,15 +184,11 @@ test "a state that's too deep to read back fails when it's saved, and not later"
 
 data Node is Bytes { children: List<Node> }
 
-fn any_tree(_tree: Node) -> F64 { 0.0 }
-
-fn leave_alone(_tree: Node, edit _rng: random.Rng) -> Proposal<Node>? { none }
-
 test "a tree of records can be saved if it's at most 128 deep" {
   depth = each(128, 129)
   var tree = Node { children: [] }
   for _ in 1..depth { tree = Node { children: [tree] } }
-  model = Model<Node>.new(any_tree, [Move { name: "leave alone", propose: leave_alone }])
+  model = Model<Node>.new(flat<Node>, [giving_up()])
   settings = Settings { ladder: Ladder.geometric(2, 4.0), warm_up: 0 }
   var sampler = Sampler<Node>.new(model, tree, random.new(1), settings)
   sampler.run_until(1)

@@ -1,7 +1,8 @@
 // Runs whose evidence may rest on just a few of its numbers.
 import random
 import tempering { Evidence, Ladder, Model, Move, Proposal, Report, Sampler, Settings }
-import ./fixtures/dice { giving_up, zero }
+import /helpers { flat, giving_up }
+import ./fixtures/dice { zero }
 import ./recorded { checksum, counts }
 
 // Ten readings are 0.04, -0.04, 0.04 and so on. Either each has its own mean, or all share one.
@@ -102,8 +103,6 @@ test "an older checkpoint of ten means goes on to the same samples and counts, b
   expect report.evidence is none and report.thin_means == [:draws]
 }
 
-fn any_face(_face: Int) -> F64 { 0.0 }
-
 fn only_one(face: Int, log_value: F64) -> F64 {
   if face == 1 { log_value } else { zero }
 }
@@ -112,7 +111,7 @@ fn roll(edit rng: random.Rng) -> Int { rng.between(1, 100) }
 
 test "a number that's exactly a twentieth of the sum doesn't make a mean thin" {
   log_value = each(0.0, -1e6, 1e6)
-  model = Model<Int>.with_prior(any_face, only_one(_, log_value), [giving_up], draw: roll)
+  model = Model<Int>.with_prior(flat<Int>, only_one(_, log_value), [giving_up()], draw: roll)
   settings = Settings { ladder: Ladder.of([1.0]) }
   var sampler = Sampler<Int>.new(model, 1, random.new(each(1..=10)), settings)
   while sampler.kept() < 5000 {

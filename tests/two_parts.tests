@@ -1,8 +1,9 @@
 // Models with a prior and a likelihood, and no fresh draws.
 import random
 import tempering { Ladder, Model, ModelError, Move, Proposal, Sampler, Settings, ZeroWeightStart }
+import /helpers { giving_up }
 import ./fixtures/dice {
-  die, die_likelihood, die_prior, die_sampler, giving_up, on_face, shifted, within_prior, zero,
+  die, die_likelihood, die_prior, die_sampler, on_face, shifted, within_prior, zero,
 }
 import ./fixtures/words {
   Word, share_of_short, word_likelihood, word_moves, word_prior, word_sampler,
@@ -57,7 +58,7 @@ test "a checkpoint is refused if either part has changed, even if their product 
 
 test "one log weight can't take the place of two parts, nor they its place" {
   parts = die(die_prior, die_likelihood)
-  whole = Model<Int>.new(on_face(_, [0.0, 2.0.ln(), 3.0.ln(), 4.0.ln(), zero, zero]), [giving_up])
+  whole = Model<Int>.new(on_face(_, [0.0, 2.0.ln(), 3.0.ln(), 4.0.ln(), zero, zero]), [giving_up()])
   expect Sampler<Int>.resume(whole, die_sampler(parts).checkpoint()) fails :different_parts
   expect Sampler<Int>.resume(parts, die_sampler(whole).checkpoint()) fails :different_parts
 }
