@@ -1,6 +1,7 @@
-// Generators, targets and moves that tests share. Larger models are in tests/fixtures.
+// The small things that tests share. Larger models are in tests/fixtures.
 import random
 import ./generators { Generator }
+import ./ladders { Ladder }
 import ./models { Model, Move, Proposal }
 
 // A generator that gives the same bits every time, so that a test decides each draw.
@@ -26,6 +27,11 @@ fn give_up<State: Owned, Rng: Generator>(_state: State, edit _rng: Rng) -> Propo
 // A move that returns none, and so is always rejected.
 pub fn giving_up<State: Owned, Rng: Generator>() -> Move<State, Rng> {
   Move { name: "give up", propose: give_up<State, Rng> }
+}
+
+// A ladder up to 8, or for a lone chain, just the temperature 1.
+pub fn ladder_of(chains: Int) -> Ladder {
+  Ladder.geometric(chains, if chains == 1 { 1.0 } else { 8.0 })
 }
 
 // A target over the positions of a list. Every other number has zero weight.

@@ -1,8 +1,7 @@
 // Runs that were recorded before a model could have two parts. A change that fails these tests also
 // changes the runs that users have seeded or saved.
 import codec
-import random
-import tempering { Ladder, Model, Move, Proposal, Sampler, Settings }
+import tempering { Sampler }
 import ./fixtures/peaks { peaks, peaks_model }
 import ./recorded { checksum, counts }
 

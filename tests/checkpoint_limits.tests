@@ -1,7 +1,7 @@
 // What README.md says of how deep a checkpoint's states can be, and of how large it gets.
 import bytes { Bytes }
 import random
-import tempering { Ladder, Model, Move, Proposal, Sampler, Settings }
+import tempering { Ladder, Model, Sampler, Settings }
 import /helpers { flat, giving_up }
 
 fn motionless<State: Owned>() -> Model<State> { Model<State>.new(flat<State>, [giving_up()]) }

@@ -1,6 +1,6 @@
 // Fresh draws from the prior, which are offered to the hottest chain.
 import random
-import tempering { Ladder, Model, Sampler, Settings, ZeroWeightStart }
+import tempering { Ladder, Model, Sampler, Settings }
 import /helpers { giving_up }
 import ./fixtures/dice {
   die_likelihood, die_prior, die_sampler, on_face, rolled_die, shifted, zero,

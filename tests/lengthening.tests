@@ -1,7 +1,7 @@
 // Lengthening the warm-up of a run that has begun.
 import codec
 import random
-import tempering { Interval, Ladder, Model, Move, Proposal, Report, Sampler, Settings, WarmUpError }
+import tempering { Ladder, Report, Sampler, Settings, WarmUpError }
 import ./fixtures/peaks { peaks, peaks_model }
 import ./recorded { checksum, counts }
 

@@ -1,44 +1,13 @@
 // Moves that are never rejected. They can take a chain back and forth between two halves of the
 // states, in step with the sweeps.
 import codec
-import crc
 import random
-import tempering { Interval, Ladder, Model, Move, Proposal, Sampler, Settings }
-import /helpers { flat }
+import tempering { Interval, Model, Move, Proposal, Sampler, Settings }
+import /helpers { flat, ladder_of }
+import ./fixtures/orders { Order, counts_of, order_sampler, orders, orders_checksum }
 
 type FewChains = Int where 1 <= it <= 4
 type ShortInterval = Int where 1 <= it <= 12
-
-fn with_chains(chains: Int, keep_every: Interval) -> Settings {
-  Settings { ladder: Ladder.geometric(chains, if chains == 1 { 1.0 } else { 8.0 }), keep_every }
-}
-
-type Order = List<Int>
-
-// Each trade turns an even permutation into an odd one, or the other way around.
-fn trade_two(order: Order, edit rng: random.Rng) -> Proposal<Order>? {
-  var next = copy order
-  first = rng.below(next.size)
-  next.swap(first, (first + rng.between(1, next.size - 1)) % next.size)
-  Proposal { state: next }
-}
-
-fn orders() -> Model<Order> {
-  Model<Order>.new(flat<Order>, [Move { name: "trade", propose: trade_two }])
-}
-
-fn order_sampler(chains: Int, keep_every: Interval) -> Sampler<Order> {
-  Sampler<Order>.new(orders(), [1, 2, 3, 4], random.new(1), with_chains(chains, keep_every))
-}
-
-// How many times each order that turns up does so.
-fn counts_of(samples: [Order]) -> List<Int> {
-  var counts = Map<Order, Int>()
-  for order in samples { counts.increment(order) }
-  counts.values()
-}
-
-fn checksum(samples: [Order]) -> u32 { crc.crc32(0, samples.flat_map(order => order.map(u8))) }
 
 test "with an odd keep_every, moves that are never rejected still give every order its share" {
   var sampler = order_sampler(each(2, 3), each(1, 3, 9))
@@ -54,7 +23,8 @@ test "with a keep_every of 1, a seed gives the run that it gave in the first ver
   var sampler = order_sampler(chains, 1)
   sampler.run_until(24_000)
   report = sampler.report()
-  expect checksum(sampler.samples()) == samples_checksum and report.round_trips == round_trips
+  expect orders_checksum(sampler.samples()) == samples_checksum
+    and report.round_trips == round_trips
   expect report.chains.all(chain => chain.moves["trade"].tried == 24_000)
 }
 
@@ -76,7 +46,8 @@ test "a run from the first version keeps to its half of the orders, however ofte
 
   sampler.run_until(2400)
   report = sampler.report()
-  expect checksum(sampler.samples()) == 2630372081 and counts_of(sampler.samples()).size == 12
+  expect orders_checksum(sampler.samples()) == 2630372081
+    and counts_of(sampler.samples()).size == 12
   expect report.round_trips == 11_998
   expect report.chains.all(chain => chain.moves["trade"].tried == 24_000)
 }
@@ -133,7 +104,7 @@ test "the report counts just the moves that were really tried" (
   seed: Int,
 ) {
   model = Model<Int>.new(flat<Int>, [Move { name: "count up", propose: count_up }])
-  settings = Settings { ..with_chains(1, keep_every), warm_up: 0 }
+  settings = Settings { ladder: ladder_of(1), keep_every, warm_up: 0 }
   var sampler = Sampler<Int>.new(model, 0, random.new(seed), settings)
   sampler.run_until(100)
   expect sampler.samples().last() == sampler.report().chains[0].moves["count up"].tried
@@ -146,7 +117,7 @@ fn turn_over(is_heads: Bool, edit _rng: random.Rng) -> Proposal<Bool>? {
 test "a coin that's turned over at every move shows heads half of the time" {
   set_time_limit(120s)
   model = Model<Bool>.new(flat<Bool>, [Move { name: "turn over", propose: turn_over }])
-  settings = with_chains(each(1, 2, 3), each(2, 10, 100))
+  settings = Settings { ladder: ladder_of(each(1, 2, 3)), keep_every: each(2, 10, 100) }
   var sampler = Sampler<Bool>.new(model, true, random.new(1), settings)
   sampler.run_until(24_000)
   expect 11_000 <= sampler.samples().count(is_heads => is_heads) <= 13_000
@@ -188,7 +159,7 @@ test "samples follow the weights for any keep_every, even if no move is rejected
   ring = each<Ring>(drawn, List.filled(drawn.size, 1))
   move = Move<Int> { name: "follow a link", propose: follow_link(_, _, ring) }
   model = Model<Int>.new(ring_log_weight(_, ring), [move])
-  settings = Settings { ..with_chains(chains, keep_every), warm_up }
+  settings = Settings { ladder: ladder_of(chains), keep_every, warm_up }
   var sampler = Sampler<Int>.new(model, 0, random.new(seed), settings)
   sampler.run_until(20_000)
   for state in 0..ring.size {
@@ -229,7 +200,7 @@ test "samples follow the weights for any keep_every and chains, even if they fal
   move = Move<Int> { name: "follow a link", propose: leave_porch(_, _, ring) }
   model = Model<Int>.with_prior(porch_log_weight(_, ring), flat<Int>, [move])
   keep_every = each<Interval>(drawn, chains)
-  settings = Settings { ..with_chains(chains, keep_every), warm_up: 50 + Int(more_warm_up) }
+  settings = Settings { ladder: ladder_of(chains), keep_every, warm_up: 50 + Int(more_warm_up) }
   var sampler = Sampler<Int>.new(model, porch, random.new(seed), settings)
   sampler.run_until(4000)
   for state in 0..ring.size {

@@ -1,6 +1,6 @@
 // The models, ladders and states that a run can start from.
 import random
-import tempering { Ladder, Model, ModelError, Move, Sampler, Settings, ZeroWeightStart }
+import tempering { Ladder, ModelError, Move, Sampler, Settings, ZeroWeightStart }
 import ./fixtures/dice { die, die_likelihood, die_prior, die_sampler, rolled_die, zero }
 import ./fixtures/peaks { peaks, peaks_model, peaks_move }
 

@@ -1,42 +1,10 @@
 // Runs whose evidence may rest on just a few of its numbers.
 import random
-import tempering { Evidence, Ladder, Model, Move, Proposal, Report, Sampler, Settings }
+import tempering { Evidence, Ladder, Model, Report, Sampler, Settings }
 import /helpers { flat, giving_up }
 import ./fixtures/dice { zero }
+import ./fixtures/readings { Means, readings }
 import ./recorded { checksum, counts }
-
-// Ten readings are 0.04, -0.04, 0.04 and so on. Either each has its own mean, or all share one.
-type Means = List<F64>
-
-fn log_prior(means: Means) -> F64 { -0.5 * means.sum(mean => mean * mean) }
-
-fn log_likelihood(means: Means) -> F64 {
-  var total = 0.0
-  for i in 0..10 {
-    reading = if i % 2 == 0 { 0.04 } else { -0.04 }
-    total -= 5000.0 * (means[i % means.size] - reading).powi(2)
-  }
-
-  total
-}
-
-fn draw(edit rng: random.Rng, count: Size) -> Means {
-  var means = List<F64>()
-  for _ in 0..count { means.push(rng.normal()) }
-  means
-}
-
-fn nudge(means: Means, edit rng: random.Rng) -> Proposal<Means>? {
-  var next = copy means
-  i = rng.below(next.size)
-  next[i] += 0.03 * rng.normal()
-  Proposal { state: next }
-}
-
-fn readings(means: Size) -> Model<Means> {
-  move = Move<Means> { name: "nudge", propose: nudge }
-  Model<Means>.with_prior(log_prior, log_likelihood, [move], draw: draw(_, means))
-}
 
 fn report_on(means: Size, ladder: Ladder, seed: Int) -> Report {
   start = List.filled(means, 0.0)

@@ -1,10 +1,8 @@
 // Models with a prior and a likelihood, and no fresh draws.
 import random
-import tempering { Ladder, Model, ModelError, Move, Proposal, Sampler, Settings, ZeroWeightStart }
+import tempering { Model, ModelError, Move, Proposal, Sampler }
 import /helpers { giving_up }
-import ./fixtures/dice {
-  die, die_likelihood, die_prior, die_sampler, on_face, shifted, within_prior, zero,
-}
+import ./fixtures/dice { die, die_likelihood, die_prior, die_sampler, on_face, shifted, zero }
 import ./fixtures/words {
   Word, share_of_short, word_likelihood, word_moves, word_prior, word_sampler,
 }

@@ -2,30 +2,7 @@
 import codec
 import random
 import tempering { Ladder, Model, Move, Proposal, Sampler, Settings }
-
-fn decay(x: F64) -> F64 {
-  if x > 0.0 { -x } else { -F64.infinity() }
-}
-
-// This is NaN from below zero.
-fn log_density(from: F64, to: F64) -> F64 {
-  deviation = from / 2.0
-  -deviation.ln() - ((to - from) / deviation).powi(2) / 2.0
-}
-
-fn scaled_step(x: F64, edit rng: random.Rng) -> Proposal<F64>? {
-  next = x + x / 2.0 * rng.normal()
-  Proposal { state: next, log_forward: log_density(x, next), log_backward: log_density(next, x) }
-}
-
-fn careful_step(x: F64, edit rng: random.Rng) -> Proposal<F64>? {
-  proposal = try scaled_step(x, edit rng)
-  if proposal.state > 0.0 { proposal } else { none }
-}
-
-fn decay_by(take propose: fn(F64, edit random.Rng) -> Proposal<F64>?) -> Model<F64> {
-  Model<F64>.new(decay, [Move { name: "scale", propose }])
-}
+import ./fixtures/decay { careful_step, decay_by, scaled_step }
 
 test "a scaled step that crosses zero is rejected, as if the move had returned none" {
   set_time_limit(120s)
