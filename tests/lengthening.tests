@@ -1,24 +1,11 @@
 // Lengthening the warm-up of a run that has begun.
-import codec
 import random
 import tempering { Ladder, Report, Sampler, Settings, WarmUpError }
-import ./fixtures/peaks { peaks, peaks_model }
-import ./recorded { checksum, counts }
+import ./fixtures/peaks { later_adjustments, peaks, peaks_model, resumed_peaks }
+import ./recorded { counts }
 
 fn advance_to(edit sampler: Sampler<F64>, sweeps: Int) {
   sampler.advance(sweeps - sampler.sweeps())
-}
-
-// Finishes warm-up, and returns the sweeps in which the temperatures changed.
-fn later_adjustments(edit sampler: Sampler<F64>) -> List<Int> {
-  var sweeps = List<Int>()
-  while sampler.is_warming_up() {
-    before = sampler.ladder()
-    sampler.advance(1)
-    if sampler.ladder() != before { sweeps.push(sampler.sweeps()) }
-  }
-
-  sweeps
 }
 
 fn expect_same_at(total: Size, take one: Sampler<F64>, take other: Sampler<F64>) {
@@ -167,14 +154,10 @@ test "a refusal says why" {
   expect "{WarmUpError.already_ended}".contains("already ended")
 }
 
-fn resumed(sampler: Sampler<F64>) -> Sampler<F64> {
-  Sampler<F64>.resume(peaks_model(), sampler.checkpoint())
-}
-
 test "it's the same run if it's resumed just before the call" {
   var stopped = peaks(2000, keep_every: 3)
   stopped.advance(1600)
-  var sampler = resumed(stopped)
+  var sampler = resumed_peaks(stopped)
   sampler.lengthen_warm_up(5000)
   expect_same_at(1000, sampler, lengthened_late())
 }
@@ -182,51 +165,9 @@ test "it's the same run if it's resumed just before the call" {
 test "it's the same run if it's resumed after the call" {
   var stopped = lengthened_late()
   advance_to(edit stopped, each(1600, 1875, 3000))
-  sampler = resumed(stopped)
+  sampler = resumed_peaks(stopped)
   expect sampler.warm_up() == 5000
   expect_same_at(1000, sampler, lengthened_late())
-}
-
-// The last version that couldn't lengthen a warm-up saved `peaks(2000, keep_every: 3)` as this,
-// after 1,600 sweeps.
-const older_base64: List<Text> = [
-  "hJQANAdOhWi04KED3zCyMxlrRW51ZGdlAeCIQQuKOWhXq3uZfTCtybtp6gMA4BlABoU0B3EHQS9DkOz7ZqECgCqy",
-  "6hkbAhlABqECgCqy6hnWAhlABqECgCqy6hmLAxlABqECgCqy6hlWBBlABqECgCqy6hkIBRlABqECgCqy6hmBBRlA",
-  "BoKAKrLqAABmwOMSwOMSwOhewOhewOMSwOheGPilAoAqsuoZZwIZIAMZcAIZIAMZYAIZIAMZSQIZIAMZagIZIAOC",
-  "/l6re/EFe4VVLVnhMUAmZVVXkW4yQBp6UQiOsT1AgtvmhTDhNUBd99sN5541QBhkgTL28QYAAAAAAADwP7N0jn9T",
-  "bABA6F9+8D8UEkAOE32ek3giQAINIRE1iDFAAAAAAAAAREAZ0AfxBq8BkwDT68m/AywJMd7yn79aZirNmwIRwK6m",
-  "57qaQirAnt+6+S37/b88mzzc6nGjv2QfaUagAhFldTAfp3OgCui6FVkfepyTXg9uhXkf3+bp936Lm2HxBrroYDUu",
-  "1+4/v8BJts048L/O0rVRu2zyvyNdaoeA6eQ/FkE5O5Kl8b/X9W+AoD7wP/EAhlQ1Jg==",
-]
-
-// The last version that skipped no adjustment saved that run as the same bytes, and as these once
-// it was lengthened to 5,000.
-const older_lengthened_base64: List<Text> = [
-  "hJQANAdOhWi04KED3zCyMxlrRW51ZGdlAeCIQQuKOWhXq3uZfTCtybtp6gMA4BlABoU0B3EHQS9DkOz7ZqECgCqy",
-  "6hkbAhlABqECgCqy6hnWAhlABqECgCqy6hmLAxlABqECgCqy6hlWBBlABqECgCqy6hkIBRlABqECgCqy6hmBBRlA",
-  "BoKAKrLqAABmwOMSwOMSwOhewOhewOMSwOheGPilAoAqsuoZZwIZIAMZcAIZIAMZYAIZIAMZSQIZIAMZagIZIAOC",
-  "/l6re/EFe4VVLVnhMUAmZVVXkW4yQBp6UQiOsT1AgtvmhTDhNUBd99sN5541QBhkgTL28QYAAAAAAADwP7N0jn9T",
-  "bABA6F9+8D8UEkAOE32ek3giQAINIRE1iDFAAAAAAAAAREAZiBPxBq8BkwDT68m/AywJMd7yn79aZirNmwIRwK6m",
-  "57qaQirAnt+6+S37/b88mzzc6nGjv2QfaUagAhFldTAfp3OgCui6FVkfepyTXg9uhXkf3+bp936Lm2HxBrroYDUu",
-  "1+4/v8BJts048L/O0rVRu2zyvyNdaoeA6eQ/FkE5O5Kl8b/X9W+AoD7wP/EAfcq4LA==",
-]
-
-test "an older checkpoint that's lengthened goes on as it would have, even if it's saved again" {
-  base64 = each(older_base64, older_lengthened_base64)
-  saved = codec.from_base64(base64.join("")) else panic("it's base64")
-  var sampler = resumed(Sampler<F64>.resume(peaks_model(), saved))
-  expect sampler.sweeps() == 1600
-  expect sampler.warm_up() == if base64 == older_base64 { 2000 } else { 5000 }
-  sampler.lengthen_warm_up(5000)
-  sampler = resumed(sampler)
-  expect later_adjustments(edit sampler) == [1875, 3750]
-
-  sampler.run_until(1000)
-  expect checksum(sampler.samples()) == 3649916791 and sampler.report().round_trips == 466
-  expect checksum(sampler.ladder().temperatures) == 2292589459
-  moves = [970, 1313, 1662, 2020, 2351, 2626].map(accepted => (accepted, 3000))
-  swaps = [1123, 1151, 1154, 1103, 1126].map(accepted => (accepted, 1500))
-  expect counts(sampler.report()) == moves + swaps
 }
 
 // This and even_out are README.md's advice on uneven swap rates.

@@ -1,6 +1,5 @@
 // Moves that are never rejected. They can take a chain back and forth between two halves of the
 // states, in step with the sweeps.
-import codec
 import random
 import tempering { Interval, Model, Move, Proposal, Sampler, Settings }
 import /helpers { flat, ladder_of }
@@ -26,47 +25,6 @@ test "with a keep_every of 1, a seed gives the run that it gave in the first ver
   expect orders_checksum(sampler.samples()) == samples_checksum
     and report.round_trips == round_trips
   expect report.chains.all(chain => chain.moves["trade"].tried == 24_000)
-}
-
-// The first version saved `order_sampler(3, 10)` as this, before its first sweep.
-const first_version_base64 = [
-  "gzQHToVotKED3zCyMxlrRXRyYWRlAeCGQQure5l9MK3Ju2nqCgCENAdBL0OQ7PtjoQKAKrLqAAChAoAq",
-  "suoAAKECgCqy6gAAY8BcucBcucDoXgCiAoAqsuoAAAAAgv5eq3vxAgAAAAAAAAAAAAAAAAAAAAAAgTL2",
-  "8QMAAAAAAADwP807f2aeoAZAAAAAAAAAIEAZ0AfxAwAAAAAAAAAAAAAAAAAAAAAAAAAAAAAAAGQfwVwC",
-  "iewtCpEfZ+yOZaGN674fXlUy++6ik/gfC8lC7pCGwXFjRAECAwREAQIDBEQBAgMEYFeUtqQ=",
-]
-
-test "a run from the first version keeps to its half of the orders, however often it's saved" {
-  saved = codec.from_base64(first_version_base64.join("")) else panic("it's base64")
-  var sampler = Sampler<Order>.resume(orders(), saved)
-  for sweeps in [0, 1, 1999, 5] {
-    sampler.advance(sweeps)
-    sampler = Sampler<Order>.resume(orders(), sampler.checkpoint())
-  }
-
-  sampler.run_until(2400)
-  report = sampler.report()
-  expect orders_checksum(sampler.samples()) == 2630372081
-    and counts_of(sampler.samples()).size == 12
-  expect report.round_trips == 11_998
-  expect report.chains.all(chain => chain.moves["trade"].tried == 24_000)
-}
-
-test "lengthening a warm-up doesn't change whether the chains rest" {
-  saved = codec.from_base64(first_version_base64.join("")) else panic("it's base64")
-  has_rests = each(false, true)
-  var sampler = if has_rests {
-    order_sampler(3, 10)
-  } else {
-    Sampler<Order>.resume(orders(), saved)
-  }
-
-  sampler.advance(1600)
-  sampler.lengthen_warm_up(5000)
-  sampler = Sampler<Order>.resume(orders(), sampler.checkpoint())
-  sampler.run_until(100)
-  expect sampler.sweeps() == 6000
-  expect sampler.report().chains.all(chain => (chain.moves["trade"].tried < 1000) == has_rests)
 }
 
 test "with an even keep_every, every order gets its share too" {

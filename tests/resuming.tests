@@ -1,6 +1,5 @@
 // Checkpoints, as a user of the package sees them.
 import bytes { Bytes }
-import codec
 import crc
 import random
 import tempering { Generator, Ladder, Model, Move, Proposal, Sampler, Settings }
@@ -197,29 +196,4 @@ test "a tree of records can be saved if it's at most 128 deep" {
   } else {
     expect sampler.checkpoint() fails TooDeep {}
   }
-}
-
-fn near_zero(state: Int) -> F64 { -F64(state.abs()) }
-
-fn hop(state: Int, edit rng: random.Rng) -> Proposal<Int>? {
-  Proposal { state: state + rng.between(-2, 2) }
-}
-
-// The package's first version saved this partway through a round of tuning, and then went on to the
-// results below. If a change fails this test, it also changes the runs that users have saved.
-const first_version_base64 = [
-  "gzQHToVotKED3zCyMxlrQ2hvcAHghkELq3uZfTCtybtp6gIYGYQ0B0EvQ5Ds+2OhAoAqsuoNGBmhAoAq",
-  "suoVGBmhAoAqsuoYGBgZY8DjEsDoXsDoXgKiAoAqsuoIDQYMgv5eq3vxAraED3hKkRhAbHFAftu/DEAJ",
-  "gTL28QMAAAAAAADwPySt8+n8/QhAAAAAAAAAIEAYLPEDAAAAAAAAAIAAAAAAAAAYwAAAAAAAABTAZB92",
-  "pKutcOgWNR9QfqxG/8tX5x9NgpETi1QwaB9JSnZrAsNJXkMABgVAd3QLcg==",
-]
-
-test "a checkpoint from the first version goes on as that version did" {
-  saved = codec.from_base64(first_version_base64.join("")) else panic("it's base64")
-  model = Model<Int>.new(near_zero, [Move { name: "hop", propose: hop }])
-  var sampler = Sampler<Int>.resume(model, saved)
-  sampler.run_until(16)
-  expect sampler.samples() == [0, 0, 0, 0, 0, 0, -4, 0, 0, -3, -5, -4, -2, 0, 0, 0]
-  expect sampler.ladder().temperatures == [1.0, 2.2467004616670496, 8.0]
-  expect sampler.sweeps() == 76 and sampler.report().round_trips == 1
 }

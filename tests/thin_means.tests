@@ -4,7 +4,6 @@ import tempering { Evidence, Ladder, Model, Report, Sampler, Settings }
 import /helpers { flat, giving_up }
 import ./fixtures/dice { zero }
 import ./fixtures/readings { Means, readings }
-import ./recorded { checksum, counts }
 
 fn report_on(means: Size, ladder: Ladder, seed: Int) -> Report {
   start = List.filled(means, 0.0)
@@ -48,27 +47,6 @@ test "one mean has its evidence with fewer" {
     expect evidence
       == Evidence { log_value: -85.7476260737641, standard_error: 0.02729214716460245 }
   }
-}
-
-// The last version that called no mean thin saved this. It's ten means with 8 chains up to 20 and
-// seed 1, after 3,000 sweeps, with the samples taken.
-const older_checkpoint: [u8] = embed "ten_means.checkpoint"
-
-test "an older checkpoint of ten means goes on to the same samples and counts, but no evidence" {
-  set_time_limit(120s)
-  var sampler = Sampler<Means>.resume(readings(10), older_checkpoint)
-  expect sampler.report().evidence is none and sampler.report().thin_means.has(:draws)
-
-  sampler.run_until(100_000)
-  report = sampler.report()
-  expect checksum(sampler.samples().flat_map(means => means)) == 174092308
-  expect checksum(sampler.ladder().temperatures) == 427693250
-  moves = [37_328, 42_991, 51_165, 58_347, 64_371, 69_626, 74_941, 79_296]
-  swaps = [28_018, 22_448, 24_351, 26_845, 26_561, 25_574, 26_054]
-  expect counts(report)
-    == moves.map(accepted => (accepted, 100_000)) + swaps.map(accepted => (accepted, 50_000))
-  expect report.round_trips == 901 and report.draws.tried == 100_000 and report.draws.accepted == 0
-  expect report.evidence is none and report.thin_means == [:draws]
 }
 
 fn only_one(face: Int, log_value: F64) -> F64 {

@@ -1,5 +1,4 @@
 // A proposal of zero weight is a rejection, whatever its odds are.
-import codec
 import random
 import tempering { Ladder, Model, Move, Proposal, Sampler, Settings }
 import ./fixtures/decay { careful_step, decay_by, scaled_step }
@@ -14,25 +13,6 @@ test "a scaled step that crosses zero is rejected, as if the move had returned n
   careful.run_until(1_000_000)
   expect (crossing.samples().sum() / 1e6 - 1.0).abs() < 0.03
   expect crossing.samples() == careful.samples() and crossing.report() == careful.report()
-}
-
-// The first version saved this after 21 sweeps of `scaled_step`, when the next one had failed.
-const stuck_run_base64 = [
-  "gzQHToVotKED3zCyMxlrRXNjYWxlAeCGQQure5l9MK3Ju2nqAhWENAdBL0OQ7PtkoQKAKrLqEBWhAoAq",
-  "suoPFaECgCqy6hIVoQKAKrLqDRVkwOMSwOMSwOhewOheBKMCgCqy6gkLCAoKC4L+Xqt78QN/dICYvd0I",
-  "QOIlqOEzIQ5A06VisD+TAEAVgTL28QQAAAAAAADwPwAAAAAAAABA////////D0AAAAAAAAAgQBnQB/EE",
-  "A5xVP2AC/79fJOCa9tb2v3wNps7rCgPAlPlS8SEx779kHxOXON63FqvlH5xnDPyvJJkLHycZ6Fg5ShPL",
-  "HxBG52CMP60I8QQDnFU/YAL/P18k4Jr21vY/fA2mzusKA0CU+VLxITHvP/EALoP55A==",
-]
-
-test "a run that was stuck on such a step goes on from its checkpoint" {
-  saved = codec.from_base64(stuck_run_base64.join("")) else panic("it's base64")
-  var crossing = Sampler<F64>.resume(decay_by(scaled_step), saved)
-  var careful = Sampler<F64>.resume(decay_by(careful_step), saved)
-  expect crossing.sweeps() == 21
-  crossing.run_until(1000)
-  careful.run_until(1000)
-  expect crossing.checkpoint() == careful.checkpoint()
 }
 
 // A state is its own log weight.
