@@ -7,8 +7,9 @@
 // 2        b683383      Rests with an even keep_every, and any odds on a proposal of zero weight
 // 3        f7c92c6      Priors, fresh draws and the evidence
 // 4        9bae6fe      Lengthening a warm-up
+// 5        136ce8b      Rests with any keep_every above 1, skipped adjustments and thin means
 import random
-import tempering { Model, Move, Proposal, Sampler }
+import tempering { Evidence, Ladder, Model, Move, Proposal, Sampler, Settings }
 import ./fixtures/decay { careful_step, decay_by, scaled_step }
 import ./fixtures/orders { Order, counts_of, order_sampler, orders, orders_checksum }
 import ./fixtures/peaks { later_adjustments, peaks_model, resumed_peaks }
@@ -152,4 +153,24 @@ test "ten means from version 4 go on to the same samples and counts, but no evid
     == moves.map(accepted => (accepted, 100_000)) + swaps.map(accepted => (accepted, 50_000))
   expect report.round_trips == 901 and report.draws.tried == 100_000 and report.draws.accepted == 0
   expect report.evidence is none and report.thin_means == [:draws]
+}
+
+// This is one mean with 3 chains up to 1,000, a warm-up of 100, a keep_every of 10 and seed 1,
+// after 230 sweeps. Every field that a checkpoint can have is in use.
+const v5_one_mean: [u8] = embed "checkpoints/v5_one_mean.checkpoint"
+
+test "a run from version 5 goes on to the same evidence" {
+  var sampler = Sampler<Means>.resume(readings(1), v5_one_mean)
+  sampler.run_until(1000)
+  report = sampler.report()
+  expect report.round_trips == 476
+  expect report.evidence
+    == Evidence { log_value: -85.75750520903449, standard_error: 0.07031034008136666 }
+}
+
+test "a run is still saved as the bytes that version 5 wrote" {
+  settings = Settings { ladder: Ladder.geometric(3, 1000.0), warm_up: 100, keep_every: 10 }
+  var sampler = Sampler<Means>.new(readings(1), [0.0], random.new(1), settings)
+  sampler.advance(230)
+  expect sampler.checkpoint() == v5_one_mean
 }
