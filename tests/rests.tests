@@ -1,38 +1,20 @@
-// Moves that are never rejected. They can take a chain back and forth between two halves of the
-// states, in step with the sweeps.
+// Samples follow the weights for every keep_every, since chains rest. Without rests, moves that are
+// never rejected can take a chain back and forth between two halves of the states, in step with the
+// samples.
 import random
-import tempering { Interval, Model, Move, Proposal, Sampler, Settings }
+import tempering { Interval, Ladder, Model, Move, Proposal, Sampler, Settings }
 import /helpers { flat, ladder_of }
-import ./fixtures/orders { Order, counts_of, order_sampler, orders, orders_checksum }
+import ./fixtures/orders { Order, counts_of, order_sampler, orders }
 
 type FewChains = Int where 1 <= it <= 4
 type ShortInterval = Int where 1 <= it <= 12
 
-test "with an odd keep_every, moves that are never rejected still give every order its share" {
-  var sampler = order_sampler(each(2, 3), each(1, 3, 9))
+test "moves that are never rejected give every order its share" {
+  set_time_limit(120s)
+  var sampler = order_sampler(each(1, 2, 3), each(1, 2, 3, 9, 10, 100))
   sampler.run_until(24_000)
   counts = counts_of(sampler.samples())
   expect counts.size == 24 and counts.all(count => 850 < count < 1150)
-}
-
-test "with a keep_every of 1, a seed gives the run that it gave in the first version" {
-  (chains, samples_checksum, round_trips) =
-    each((1, 3481951607, 0), (2, 2919193932, 11_999), (3, 36279443, 11_998))
-
-  var sampler = order_sampler(chains, 1)
-  sampler.run_until(24_000)
-  report = sampler.report()
-  expect orders_checksum(sampler.samples()) == samples_checksum
-    and report.round_trips == round_trips
-  expect report.chains.all(chain => chain.moves["trade"].tried == 24_000)
-}
-
-test "with an even keep_every, every order gets its share too" {
-  set_time_limit(120s)
-  var sampler = order_sampler(each(1, 2, 3), each(2, 10, 100))
-  sampler.run_until(24_000)
-  counts = counts_of(sampler.samples())
-  expect counts.size == 24 and counts.all(count => 800 <= count <= 1200)
 }
 
 test "each chain still tries a move in nine sweeps of ten, wherever the run is stopped" {
@@ -79,6 +61,52 @@ test "a coin that's turned over at every move shows heads half of the time" {
   var sampler = Sampler<Bool>.new(model, true, random.new(1), settings)
   sampler.run_until(24_000)
   expect 11_000 <= sampler.samples().count(is_heads => is_heads) <= 13_000
+}
+
+// Of 100 switches, at least ten must be on. A few early moves are rejected, which leaves some
+// chains out of step with the others. After that, no move or swap is ever rejected.
+// Each bit is a switch.
+type Switches = [u64; 2]
+
+fn lit(switches: Switches) -> Int { switches[0].count_ones() + switches[1].count_ones() }
+
+fn at_least_ten(switches: Switches) -> F64 {
+  if lit(switches) >= 10 { 0.0 } else { -F64.infinity() }
+}
+
+fn flip(switches: Switches, edit rng: random.Rng) -> Proposal<Switches>? {
+  var next = switches
+  position = rng.below(100)
+  next[position / 64] ^= u64(1) << (position % 64)
+  Proposal { state: next }
+}
+
+// How many switches are on in each sample.
+fn lit_in(samples: Size, chains: Int, keep_every: Interval, seed: Int) -> List<Int> {
+  model = Model<Switches>.new(at_least_ten, [Move { name: "flip", propose: flip }])
+  settings = Settings { ladder: Ladder.geometric(chains, 8.0), keep_every }
+  var sampler = Sampler<Switches>.new(model, [(1 << 10) - 1, 0], random.new(seed), settings)
+  sampler.run_until(samples)
+  sampler.samples().map(lit)
+}
+
+test "half of the samples have an even number of switches on" {
+  set_time_limit(120s)
+  (chains, keep_every, seed) = each((5, 5, 8), (5, 25, 8), (5, 5, 11), (6, 3, 1), (5, 10, 8))
+  counts = lit_in(100_000, chains, keep_every, seed)
+  expect 48_000 <= counts.count(on => on % 2 == 0) <= 52_000
+  expect 7000 <= counts.count(on => on == 51) <= 8600
+}
+
+test "that's so for any seed" {
+  set_time_limit(120s)
+  (chains, keep_every) = each((3, 3), (6, 3), (5, 5), (10, 5), (5, 2))
+  missed = List.filled_by(100, i => i + 1).filter(seed => {
+    even = lit_in(4000, chains, keep_every, seed).count(on => on % 2 == 0)
+    even < 1600 or even > 2400
+  })
+
+  expect missed == []
 }
 
 // States in a ring, where link i joins state i to the next. A state weighs as much as its two
