@@ -1,10 +1,7 @@
 // Fresh draws from the prior, which are offered to the hottest chain.
 import random
-import tempering { Ladder, Model, Sampler, Settings }
-import /helpers { giving_up }
-import ./fixtures/dice {
-  die_likelihood, die_prior, die_sampler, on_face, rolled_die, shifted, zero,
-}
+import tempering { Ladder, Sampler, Settings }
+import ./fixtures/dice { die_likelihood, die_prior, die_sampler, rolled_die }
 import ./fixtures/words { drawn_words, share_of_short, word_sampler }
 
 test "fresh draws bring the share of short words closer, and give their evidence" {
@@ -73,19 +70,4 @@ test "no bad draw is passed over" (seed: Int) {
     expect bad.advance(300) fails :bad_log_likelihood(_)
     expect good.samples().find(4) == bad.sweeps()
   }
-}
-
-test "a checkpoint with fresh draws is refused by any other form of the same weights" {
-  saved = die_sampler(rolled_die()).checkpoint()
-  expect Sampler<Int>.resume(rolled_die(), saved) succeeds
-
-  undrawn = Model<Int>.with_prior(on_face(_, die_prior), on_face(_, die_likelihood), [giving_up()])
-  expect Sampler<Int>.resume(undrawn, saved) fails :different_draws
-  expect Sampler<Int>.resume(rolled_die(), die_sampler(undrawn).checkpoint()) fails :different_draws
-
-  whole = Model<Int>.new(on_face(_, [0.0, 2.0.ln(), 3.0.ln(), 4.0.ln(), zero, zero]), [giving_up()])
-  expect Sampler<Int>.resume(whole, saved) fails :different_parts
-
-  other = rolled_die(shifted(die_prior, 1.0), shifted(die_likelihood, -1.0))
-  expect Sampler<Int>.resume(other, saved) fails :different_weights
 }

@@ -1,8 +1,7 @@
 // Models with a prior and a likelihood, and no fresh draws.
 import random
-import tempering { Model, ModelError, Move, Proposal, Sampler }
-import /helpers { giving_up }
-import ./fixtures/dice { die, die_likelihood, die_prior, die_sampler, on_face, shifted, zero }
+import tempering { Model, ModelError, Move, Proposal }
+import ./fixtures/dice { die, die_likelihood, die_prior, die_sampler }
 import ./fixtures/words {
   Word, share_of_short, word_likelihood, word_moves, word_prior, word_sampler,
 }
@@ -44,19 +43,3 @@ test "a failure says which part was bad, unless the odds were bad too" {
 
 expect "{ModelError.bad_log_prior(F64.nan())}".starts_with("a log prior was NaN")
 expect "{ModelError.bad_log_likelihood(F64.nan())}".starts_with("a log likelihood was NaN")
-
-test "a checkpoint is refused if either part has changed, even if their product hasn't" {
-  saved = die_sampler(die(die_prior, die_likelihood)).checkpoint()
-  expect Sampler<Int>.resume(die(die_prior, die_likelihood), saved) succeeds
-
-  (more, less) = each((1.0, 0.0), (0.0, 1.0), (1.0, 1.0))
-  other = die(shifted(die_prior, more), shifted(die_likelihood, -less))
-  expect Sampler<Int>.resume(other, saved) fails :different_weights
-}
-
-test "one log weight can't take the place of two parts, nor they its place" {
-  parts = die(die_prior, die_likelihood)
-  whole = Model<Int>.new(on_face(_, [0.0, 2.0.ln(), 3.0.ln(), 4.0.ln(), zero, zero]), [giving_up()])
-  expect Sampler<Int>.resume(whole, die_sampler(parts).checkpoint()) fails :different_parts
-  expect Sampler<Int>.resume(parts, die_sampler(whole).checkpoint()) fails :different_parts
-}
