@@ -1,8 +1,9 @@
 // What README.md says of how deep a checkpoint's states can be, and of how large it gets.
-import bytes { Bytes }
+import bytes { Anywhere, Bytes }
 import random
 import tempering { Ladder, Model, Sampler, Settings }
 import /helpers { flat, giving_up }
+import ./fixtures/vines { Lcg, Vine, vine_sampler, vines }
 
 fn motionless<State: Owned>() -> Model<State> { Model<State>.new(flat<State>, [giving_up()]) }
 
@@ -11,6 +12,12 @@ fn with_samples<State: Owned + Copy>(samples: Size, take state: State) -> Sample
   var sampler = Sampler<State>.new(motionless<State>(), state, random.new(1), settings)
   sampler.run_until(samples)
   sampler
+}
+
+fn expect_deepest<State: Owned + Copy + Equal + Bytes<Anywhere>>(deepest: State, deeper: State) {
+  saved = with_samples(1, deepest).checkpoint()
+  expect Sampler<State>.resume(motionless<State>(), saved).samples() == [deepest]
+  expect with_samples(1, deeper).checkpoint() fails TooDeep {}
 }
 
 // Neither of these can contain itself, so they take no levels.
@@ -65,15 +72,8 @@ fn garden_of(layers: [Layer]) -> Garden {
   Garden { tree }
 }
 
-fn expect_deepest(layers: [Layer], one_more: Layer) {
-  garden = garden_of(layers)
-  saved = with_samples(1, garden).checkpoint()
-  expect Sampler<Garden>.resume(motionless<Garden>(), saved).samples() == [garden]
-  expect with_samples(1, garden_of(layers + [one_more])).checkpoint() fails TooDeep {}
-}
-
 test "85 cases that each hold a record can be saved, and 86 can't" {
-  expect_deepest(List.filled(85, Layer.node), :node)
+  expect_deepest(garden_of(List.filled(85, Layer.node)), garden_of(List.filled(86, Layer.node)))
 }
 
 test "any mix can be saved up to 256 levels, and no deeper" (drawn: List<Layer>, repeats: u8) {
@@ -87,7 +87,25 @@ test "any mix can be saved up to 256 levels, and no deeper" (drawn: List<Layer>,
     }
   }
 
-  expect_deepest(layers + List.filled(room, Layer.stem), :stem)
+  layers.grow_by(room, :stem)
+  expect_deepest(garden_of(layers), garden_of(layers + [Layer.stem]))
+}
+
+data Node is Bytes { children: List<Node> }
+
+test "a tree of records can be saved if it's at most 128 deep" {
+  var tree = Node { children: [] }
+  for _ in 1..128 { tree = Node { children: [tree] } }
+  expect_deepest(tree, Node { children: [tree] })
+}
+
+test "a state that's too deep to read back fails when it's saved, and not later" {
+  expect vine_sampler(200).checkpoint() succeeds
+  expect vine_sampler(300).checkpoint() fails TooDeep {}
+  for length in 200..300 {
+    saved = vine_sampler(length).checkpoint() catch _ { continue }
+    expect Sampler<Vine, Lcg>.resume(vines(), saved) succeeds
+  }
 }
 
 data Pick is Bytes { position: Int, prices: Frozen<List<F64>> }

@@ -1,8 +1,6 @@
 // Checkpoints, as a user of the package sees them.
-import bytes { Bytes }
 import random
-import tempering { Ladder, Model, Sampler, Settings }
-import /helpers { flat, giving_up }
+import tempering { Ladder, Sampler, Settings }
 import ./fixtures/dice { rolled_die }
 import ./fixtures/peaks { peaks }
 import ./fixtures/vines { Lcg, Vine, vine_sampler, vines }
@@ -79,30 +77,4 @@ test "the user's own state and generator are saved too" {
   straight.run_until(100)
   resumed.run_until(100)
   expect resumed.samples() == straight.samples() and resumed.report() == straight.report()
-}
-
-test "a state that's too deep to read back fails when it's saved, and not later" {
-  expect vine_sampler(200).checkpoint() succeeds
-  expect vine_sampler(300).checkpoint() fails TooDeep {}
-  for length in 200..300 {
-    saved = vine_sampler(length).checkpoint() catch _ { continue }
-    expect Sampler<Vine, Lcg>.resume(vines(), saved) succeeds
-  }
-}
-
-data Node is Bytes { children: List<Node> }
-
-test "a tree of records can be saved if it's at most 128 deep" {
-  depth = each(128, 129)
-  var tree = Node { children: [] }
-  for _ in 1..depth { tree = Node { children: [tree] } }
-  model = Model<Node>.new(flat<Node>, [giving_up()])
-  settings = Settings { ladder: Ladder.geometric(2, 4.0), warm_up: 0 }
-  var sampler = Sampler<Node>.new(model, tree, random.new(1), settings)
-  sampler.run_until(1)
-  if depth == 128 {
-    expect Sampler<Node>.resume(model, sampler.checkpoint()).samples() == [tree]
-  } else {
-    expect sampler.checkpoint() fails TooDeep {}
-  }
 }
