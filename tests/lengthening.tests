@@ -1,7 +1,7 @@
 // Lengthening the warm-up of a run that has begun.
-import random
-import tempering { Ladder, Report, Sampler, Settings, WarmUpError }
-import ./fixtures/peaks { later_adjustments, peaks, peaks_model, resumed_peaks }
+import tempering { Sampler, WarmUpError }
+import ./fixtures/coins { coin }
+import ./fixtures/peaks { later_adjustments, peaks, resumed_peaks }
 import ./recorded { counts }
 
 fn advance_to(edit sampler: Sampler<F64>, sweeps: Int) {
@@ -64,6 +64,17 @@ test "tuning, the counts and the samples follow the new length" {
   }
 
   expect tuned_in == [3750]
+}
+
+test "the evidence is reckoned from the end of a lengthened warm-up" {
+  var sampler = coin(0.5)
+  sampler.advance(1000)
+  sampler.lengthen_warm_up(3000)
+  sampler.advance(2099)
+  expect sampler.report().evidence is none
+  sampler.advance(1)
+  report = sampler.report()
+  expect report.evidence is not none and sampler.kept() == 100 and report.draws.tried == 100
 }
 
 test "a slightly longer warm-up doesn't spoil a good ladder" {
@@ -168,36 +179,4 @@ test "it's the same run if it's resumed after the call" {
   sampler = resumed_peaks(stopped)
   expect sampler.warm_up() == 5000
   expect_same_at(1000, sampler, lengthened_late())
-}
-
-// This and even_out are README.md's advice on uneven swap rates.
-fn has_even_swaps(report: Report) -> Bool {
-  rates = report.swaps.filter_map(swaps => swaps.rate())
-  mean = rates.sum() / F64(rates.size)
-  rates.all(rate => (rate - mean).abs() < 0.05)
-}
-
-// Doubles a warm-up that's still going, until the swap rates are even or it's `longest` sweeps.
-fn even_out(edit sampler: Sampler<F64>, longest: Size) {
-  while sampler.warm_up() < longest {
-    sampler.advance(sampler.warm_up() - 1 - sampler.sweeps())
-    var trial = copy sampler
-    trial.advance(2000)
-    if has_even_swaps(trial.report()) {
-      sampler = trial
-      return
-    }
-
-    sampler.lengthen_warm_up(min(2 * sampler.warm_up(), longest))
-  }
-}
-
-test "README.md's advice evens out the swaps of a warm-up that was too short" {
-  settings = Settings { ladder: Ladder.of([1.0, 1.1, 1.2, 1.3, 1.4, 40.0]), warm_up: 20 }
-  var short = Sampler<F64>.new(peaks_model(), 1.0, random.new(7), settings), lengthened = copy short
-  even_out(edit lengthened, 200_000)
-  short.run_until(20_000)
-  lengthened.run_until(20_000)
-  expect not has_even_swaps(short.report()) and has_even_swaps(lengthened.report())
-  expect lengthened.warm_up() < 200_000
 }

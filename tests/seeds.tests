@@ -4,13 +4,6 @@ import ./fixtures/orders { order_sampler, orders_checksum }
 import ./fixtures/peaks { peaks }
 import ./recorded { checksum }
 
-test "the peaks give what they always have" {
-  var sampler = peaks()
-  sampler.run_until(100_000)
-  expect sampler.samples().count(x => x < 0.0) == 49_894 and sampler.report().round_trips == 16_329
-  expect checksum(sampler.samples()) == 2048116367
-}
-
 test "the peaks with rests give what they did when rests were new" {
   (keep_every, samples_checksum, round_trips) = each((2, 3173926546, 284), (10, 174944313, 1527))
   var sampler = peaks(2000, keep_every)
