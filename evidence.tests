@@ -1,11 +1,15 @@
 import random
+import ./tempering
 
 const zero = -F64.infinity()
 
-// `log_value` is given the sweep and the step.
-fn after(sweeps: Int, steps: Size, log_value: pure fn(Int, Int) -> F64?) -> Estimator {
-  var estimator = Estimator.new(steps)
-  for sweep in 0..sweeps { estimator.record_sweep(step => log_value(sweep, step)) }
+// `log_number` is given the sweep and the mean's position.
+fn after(sweeps: Int, mean_count: Size, log_number: pure fn(Int, Int) -> F64?) -> Estimator {
+  var estimator = Estimator.new(mean_count)
+  for sweep in 0..sweeps {
+    estimator.record_numbers(position => log_number(sweep, position))
+  }
+
   estimator
 }
 
@@ -22,11 +26,11 @@ test "the estimate is the sum of the logs of the means, at any scale" (seed: Int
   sweeps = 100 + 3 * Int(more)
   columns = List.filled_by(3, _ => List.filled_by(sweeps, _ => F64(rng.below(5).pow(9))))
   plain = columns.sum(column => (column.sum() / F64(sweeps)).ln())
-  unscaled = after(sweeps, 3, (sweep, step) => columns[step][sweep].ln()).evidence()
+  unscaled = after(sweeps, 3, (sweep, position) => columns[position][sweep].ln()).evidence()
   expect unscaled.log_value.is_near(plain, 1e-12)
 
   offset = each(-1e6, 1e6)
-  scaled = after(sweeps, 3, (sweep, step) => columns[step][sweep].ln() + offset).evidence()
+  scaled = after(sweeps, 3, (sweep, position) => columns[position][sweep].ln() + offset).evidence()
   expect (scaled.log_value - plain - 3.0 * offset).abs() < 1e-8
   expect (scaled.standard_error - unscaled.standard_error).abs() < 1e-8
 }
@@ -46,27 +50,27 @@ test "a zero lowers a mean, and a number that's left out doesn't" {
   expect (with_gaps.log_value - 8.0.ln()).abs() < 1e-12 and with_gaps.standard_error == 0.0
 }
 
-test "an estimate takes 100 sweeps, and a number above zero for every step" {
+test "an estimate takes 100 sweeps, and a number above zero for every mean" {
   expect after(each(0, 1, 99), 2, (_, _) => 0.0).estimate() == Estimate {}
   expect after(100, 2, (_, _) => 0.0).estimate()
     == Estimate { evidence: Evidence { log_value: 0.0, standard_error: 0.0 } }
 
   nothing = each<F64?>(none, zero)
-  var estimator = after(500, 2, (_, step) => if step == 0 { 0.0 } else { nothing })
+  var estimator = after(500, 2, (_, position) => if position == 0 { 0.0 } else { nothing })
   expect estimator.estimate() == Estimate {}
   for _ in 0..19 {
-    estimator.record_sweep(_ => -1e6)
+    estimator.record_numbers(_ => -1e6)
     expect estimator.estimate() == Estimate { thin_means: [:draws] }
   }
 
-  estimator.record_sweep(_ => -1e6)
+  estimator.record_numbers(_ => -1e6)
   expect estimator.estimate().evidence is not none
 }
 
 test "a thin chain isn't named until a draw has had weight" {
-  var estimator = after(500, 2, (sweep, step) => if step == 0 { F64(sweep) } else { zero })
+  var estimator = after(500, 2, (sweep, position) => if position == 0 { F64(sweep) } else { zero })
   expect estimator.estimate() == Estimate {}
-  estimator.record_sweep(_ => 0.0)
+  estimator.record_numbers(_ => 0.0)
   expect estimator.estimate() == Estimate { thin_means: [:chain(1), :draws] }
 }
 
@@ -75,37 +79,38 @@ test "every thin mean is named, and no other, wherever its largest number comes"
   are_thin = [each(false, true), each(false, true), each(false, true)]
   at = each(0, 100, 190)
   offset = each(-1e6, 0.0, 1e6)
-  estimator = after(191, 3, (sweep, step) => {
-    largest = if are_thin[step] { 10.001 } else { 9.999 }
+  estimator = after(191, 3, (sweep, position) => {
+    largest = if are_thin[position] { 10.001 } else { 9.999 }
     offset + if sweep == at { largest.ln() } else { 0.0 }
   })
 
   estimate = estimator.estimate()
-  names: List<ThinMean> = [:chain(1), :chain(2), :draws]
-  expect estimate.thin_means == [0, 1, 2].filter(step => are_thin[step]).map(step => names[step])
+  names: List<tempering.ThinMean> = [:chain(1), :chain(2), :draws]
+  expect estimate.thin_means
+    == [0, 1, 2].filter(position => are_thin[position]).map(position => names[position])
   expect (estimate.evidence is none) == are_thin.has(true)
 }
 
 // Numbers that are uniform from 0 to 1 have a variance of a third of their mean squared.
-test "the error allows for sweeps that repeat, and for steps that move together" {
+test "the error allows for sweeps that repeat, and for means that move together" {
   set_time_limit(120s)
-  (repeats, steps) = each((1, 1), (10, 1), (1, 4), (10, 4))
+  (repeats, mean_count) = each((1, 1), (10, 1), (1, 4), (10, 4))
   sweeps = each(4096, 7000)
   var rng = random.new(1), squares = 0.0
   for _ in 0..100 {
     logs = List.filled_by(sweeps.ceil_div(repeats), _ => rng.float().ln())
-    evidence = after(sweeps, steps, (sweep, _) => logs[sweep / repeats]).evidence()
+    evidence = after(sweeps, mean_count, (sweep, _) => logs[sweep / repeats]).evidence()
     squares += evidence.standard_error.powi(2)
   }
 
-  true_error = F64(steps) * (F64(repeats) / F64(3 * sweeps)).sqrt()
+  true_error = F64(mean_count) * (F64(repeats) / F64(3 * sweeps)).sqrt()
   expect 0.94 < (squares / 100.0).sqrt() / true_error < 1.06
 }
 
 test "the batches stay few and even, and hold every sweep" {
   var estimator = Estimator.new(2)
   for sweeps in 1..=5000 {
-    estimator.record_sweep(_ => 0.0)
+    estimator.record_numbers(_ => 0.0)
     full = estimator.full
     expect min(sweeps, 16) <= full.size < 32 and full.all(batch => batch == full[0])
     expect (full + [estimator.filling]).sum(batch => batch.means[1].multiple) == F64(sweeps)

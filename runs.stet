@@ -65,7 +65,7 @@ internal type Progress {
   // The evidence counts each sweep after warm-up once, and no other.
   claim if @estimator is some(estimator) {
     estimator.sweeps == max(@sweeps - @warm_up, 0)
-      and estimator.steps() == @ladder.temperatures.size
+      and estimator.mean_count() == @ladder.temperatures.size
   }
 
 pub Progress is Bytes
@@ -363,17 +363,17 @@ fn Progress.end_sweep<State: Owned>(
   // prior. A sweep of warm-up adds none.
   claim (@estimator is none) == (old @estimator is none)
   claim if @estimator is some(now) and old @estimator is some(before) {
-    every step in 0..points.size {
-      is_left_out =
-        @sweeps <= @warm_up or (step == points.size - 1 and drawn_log_likelihood is none)
-      now.count_of(step) == before.count_of(step) + if is_left_out { 0 } else { 1 }
+    if @sweeps <= @warm_up {
+      identical(now, before)
+    } else {
+      now.has_one_more_each(before, drawn_log_likelihood is not none)
     }
   }
 
   @sweeps += 1
   if @sweeps > @warm_up {
     if edit @estimator is some(estimator) {
-      estimator.record_sweep(chain => log_step_to(chain, @ladder, points, drawn_log_likelihood))
+      estimator.record_sweep(@ladder, points, drawn_log_likelihood)
     }
 
     return
@@ -388,22 +388,6 @@ fn Progress.end_sweep<State: Owned>(
   }
 
   if @sweeps == @warm_up { @tally = Tally.new(@tally.moves.size, moves) }
-}
-
-// The log of this sweep's number for the evidence's step to a chain. That's how much more the chain
-// weighs a state from its hotter neighbor than the neighbor does. The hottest chain's step is from
-// the prior, so its state is the fresh draw.
-fn log_step_to<State: Owned>(
-  chain: Size,
-  ladder: Ladder,
-  points: [Point<State>],
-  drawn_log_likelihood: F64?,
-) -> F64? {
-  if chain == points.size - 1 {
-    return (try drawn_log_likelihood) / ladder.temperatures[chain]
-  }
-
-  ladder.gap_above(chain) * points[chain + 1].log_likelihood
 }
 
 // The chance of accepting a swap between this chain and the next hotter one. They have the same

@@ -32,8 +32,11 @@ pub type Settings = runs.Settings
 pub type WarmUpError = runs.WarmUpError
 pub type Acceptance = tallies.Acceptance
 pub type Evidence = evidence.Evidence
-pub type ThinMean = evidence.ThinMean
 pub type CheckpointError = checkpoints.CheckpointError
+
+// A mean of the evidence whose largest number is more than a twentieth of their sum. It's `:draws`,
+// or `:chain(i)` for the one over chain i's states, where 0 is the coldest.
+pub type ThinMean = evidence.Source
 
 // A run in progress. A copy of it goes on to do exactly what the original does.
 pub type Sampler<State: Owned + Copy, Rng: Generator = random.Rng> {
@@ -220,7 +223,7 @@ pub fn Sampler.report(self) -> Report {
 
   // No evidence rests on a thin mean.
   claim if result.evidence is not none and @run.progress.estimator is some(estimator) {
-    every step in 0..@run.points.size { not estimator.is_thin(step) }
+    every position in 0..@run.points.size { not estimator.is_thin(position) }
   }
 
   claim result.evidence is none or result.thin_means.is_empty()

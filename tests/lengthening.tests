@@ -2,7 +2,6 @@
 import tempering { Sampler, WarmUpError }
 import ./fixtures/coins { coin }
 import ./fixtures/peaks { later_adjustments, peaks, resumed_peaks }
-import ./recorded { counts }
 
 fn advance_to(edit sampler: Sampler<F64>, sweeps: Int) {
   sampler.advance(sweeps - sampler.sweeps())
