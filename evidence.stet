@@ -13,11 +13,16 @@ const fewest_sweeps = 100
 // independent of the others.
 const most_batches = 32
 
+// A mean is thin if its numbers add up to less than this multiple of the largest. It then rests on
+// a few of them. There may be far larger ones that the run has yet to meet, and the standard error
+// can't show that.
+const least_multiple = 20.0
+
 // The natural log of the likelihood's mean under the prior, and the standard error of that log.
 pub data Evidence { log_value: F64, standard_error: F64 }
 
-// There's an evidence, or the thin means that keep it from being given, or so far neither.
-internal data Estimate { evidence: Evidence? = none, thin_means: List<Source> = [] }
+// It's too early until there are enough sweeps, and every mean has had a number above zero.
+internal type Estimate = too_early | thin(List<Source>) | ready(Evidence)
 
 // What one of the evidence's means is over: the fresh draws, or the states of the chain at this
 // position, where 0 is the coldest.
@@ -68,9 +73,7 @@ fn Mean.sum_in(self, log_unit: F64) -> F64 {
 
 fn Mean.log_value(self) -> F64 { @log_largest + (@multiple / F64(@count)).ln() }
 
-// Such a mean rests on a few numbers. There may be far larger ones that the run has yet to meet,
-// and the standard error can't show that.
-fn Mean.is_thin(self) -> Bool { @multiple < 20.0 }
+fn Mean.is_thin(self) -> Bool { @multiple < least_multiple }
 
 // How much this part of the numbers raises the log of the mean of them all, to first order.
 fn Mean.effect_on(self, whole: Mean) -> F64 {
@@ -190,19 +193,18 @@ internal spec fn Estimator.is_thin(self, position: Int) -> Bool {
   @whole().means.get(position) is some(mean) and mean.multiple < 20.0
 }
 
-// It's empty until there are enough sweeps, and every mean has had a number above zero.
 internal fn Estimator.estimate(self) -> Estimate {
-  if @sweeps < fewest_sweeps { return Estimate {} }
+  if @sweeps < fewest_sweeps { return :too_early }
   whole = @whole()
-  if whole.means.any(mean => mean.log_largest == -F64.infinity()) { return Estimate {} }
+  if whole.means.any(mean => mean.log_largest == -F64.infinity()) { return :too_early }
 
   var thin_means = List<Source>()
   for position, mean in whole.means {
     if mean.is_thin() { thin_means.push(source_at(position, @mean_count())) }
   }
 
-  if not thin_means.is_empty() { return Estimate { thin_means } }
-  Estimate { evidence: evidence_from(@full + [@filling], whole) }
+  if not thin_means.is_empty() { return :thin(thin_means) }
+  :ready(evidence_from(@full + [@filling], whole))
 }
 
 fn evidence_from(batches: [Batch], whole: Batch) -> Evidence {

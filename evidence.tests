@@ -1,5 +1,4 @@
 import random
-import ./tempering
 
 const zero = -F64.infinity()
 
@@ -17,7 +16,7 @@ fn after(sweeps: Int, mean_count: Size, log_number: pure fn(Int, Int) -> F64?) -
 fn Estimator.evidence(self) -> Evidence {
   evidence = evidence_from(@full + [@filling], @whole())
   estimate = @estimate()
-  if estimate.thin_means.is_empty() { expect estimate.evidence == evidence }
+  if estimate is not :thin(_) { expect estimate == :ready(evidence) }
   evidence
 }
 
@@ -51,27 +50,27 @@ test "a zero lowers a mean, and a number that's left out doesn't" {
 }
 
 test "an estimate takes 100 sweeps, and a number above zero for every mean" {
-  expect after(each(0, 1, 99), 2, (_, _) => 0.0).estimate() == Estimate {}
+  expect after(each(0, 1, 99), 2, (_, _) => 0.0).estimate() == :too_early
   expect after(100, 2, (_, _) => 0.0).estimate()
-    == Estimate { evidence: Evidence { log_value: 0.0, standard_error: 0.0 } }
+    == :ready(Evidence { log_value: 0.0, standard_error: 0.0 })
 
   nothing = each<F64?>(none, zero)
   var estimator = after(500, 2, (_, position) => if position == 0 { 0.0 } else { nothing })
-  expect estimator.estimate() == Estimate {}
+  expect estimator.estimate() == :too_early
   for _ in 0..19 {
     estimator.record_numbers(_ => -1e6)
-    expect estimator.estimate() == Estimate { thin_means: [:draws] }
+    expect estimator.estimate() == :thin([:draws])
   }
 
   estimator.record_numbers(_ => -1e6)
-  expect estimator.estimate().evidence is not none
+  expect estimator.estimate() is :ready(_)
 }
 
 test "a thin chain isn't named until a draw has had weight" {
   var estimator = after(500, 2, (sweep, position) => if position == 0 { F64(sweep) } else { zero })
-  expect estimator.estimate() == Estimate {}
+  expect estimator.estimate() == :too_early
   estimator.record_numbers(_ => 0.0)
-  expect estimator.estimate() == Estimate { thin_means: [:chain(1), :draws] }
+  expect estimator.estimate() == :thin([:chain(1), :draws])
 }
 
 // Beside 190 ones, 10 is a twentieth of the sum.
@@ -84,11 +83,13 @@ test "every thin mean is named, and no other, wherever its largest number comes"
     offset + if sweep == at { largest.ln() } else { 0.0 }
   })
 
-  estimate = estimator.estimate()
-  names: List<tempering.ThinMean> = [:chain(1), :chain(2), :draws]
-  expect estimate.thin_means
-    == [0, 1, 2].filter(position => are_thin[position]).map(position => names[position])
-  expect (estimate.evidence is none) == are_thin.has(true)
+  names: List<Source> = [:chain(1), :chain(2), :draws]
+  thin_means = [0, 1, 2].filter(position => are_thin[position]).map(position => names[position])
+  if thin_means.is_empty() {
+    expect estimator.estimate() is :ready(_)
+  } else {
+    expect estimator.estimate() == :thin(thin_means)
+  }
 }
 
 // Numbers that are uniform from 0 to 1 have a variance of a third of their mean squared.

@@ -12,7 +12,7 @@ pub module
 import bytes { Anywhere, Bytes }
 import random
 import ./checkpoints
-import ./evidence { Estimate }
+import ./evidence
 import ./generators
 import ./ladders
 import ./models
@@ -238,14 +238,14 @@ pub fn Sampler.report(self) -> Report {
   })
 
   tally = @run.progress.tally
-  estimate = @run.progress.estimator?.estimate() else Estimate {}
+  estimate = @run.progress.estimator?.estimate()
   Report {
     chains,
     swaps: tally.swaps,
     round_trips: tally.round_trips,
     draws: tally.draws,
-    evidence: estimate.evidence,
-    thin_means: estimate.thin_means,
+    evidence: if estimate is some(:ready(found)) { found } else { none },
+    thin_means: if estimate is some(:thin(means)) { means } else { [] },
   }
 }
 
