@@ -3,7 +3,7 @@ import random
 import ./helpers { listed, step_aside, two_peaks, walk_over }
 import ./ladders { Ladder }
 import ./models { Move }
-import ./runs { Settings }
+import ./settings { Settings }
 
 fn new_run() -> Run<Int, random.Rng> {
   model = walk_over(two_peaks)

@@ -4,33 +4,11 @@ import ./evidence { Estimator }
 import ./generators { Generator, happens }
 import ./ladders { Ladder }
 import ./models { Draw, Model, ModelError, Point, Step, acceptance_chance }
+import ./rests { needs_rests, takes_rest }
+import ./settings { Interval, Settings }
+import ./swaps { first_to_swap, swap_chance }
 import ./tallies { Tally }
 import ./tuning { Round, ends_round, rebalance }
-
-pub type Interval = Int where it >= 1
-
-// Moves that are never rejected can take a state back and forth between two halves of the states,
-// so that every second sweep finds it in the same half. An even keep_every would only see that
-// half. So can an odd one, if swaps that are never rejected bring the state back to the coldest
-// chain like clockwork. So unless every sweep is kept, each chain rests with this chance in each
-// sweep, and tries no move. Keeping every sweep needs no rests, since a state stays in the coldest
-// chain for at least two in a row.
-//
-// More rests even out the halves sooner, but a chain has to try a move in nine sweeps of ten.
-// Another value would change the runs that users have saved.
-const rest_chance = 0.09
-
-// In a sweep, each chain tries one move, the hottest is offered a fresh draw if the model has them,
-// and then every other pair of neighbors tries a swap.
-pub data Settings {
-  // The temperatures to start from. Warm-up tunes all but the coldest and the hottest.
-  ladder: Ladder,
-  // How many sweeps to make before any sample is kept.
-  warm_up: Size = 2000,
-  // How many sweeps to make for each sample after that. If it's above 1, a chain sometimes rests
-  // for a sweep, and tries no move.
-  keep_every: Interval = 1,
-}
 
 pub type WarmUpError = shorter | already_ended
 
@@ -124,7 +102,7 @@ internal fn Run.new<State: Owned + Copy, Rng: Generator>(
   progress = Progress {
     warm_up: settings.warm_up,
     keep_every: settings.keep_every,
-    has_rests: settings.keep_every > 1,
+    has_rests: needs_rests(settings.keep_every),
     extends_short_rounds: true,
     ladder: settings.ladder,
     tally: Tally.new(chains, model.moves.size),
@@ -271,7 +249,7 @@ fn Run.move_chains(edit self, model: Model<State, Rng>) -> F64? fails ModelError
       if step?.accepted is some(next) { model.gives_weight_to(next) }
     }
 
-    if @progress.has_rests and happens(rest_chance, edit rng) {
+    if @progress.has_rests and takes_rest(edit rng) {
       steps.push(none)
     } else {
       steps.push(model.step(point, @progress.ladder.temperatures[chain], edit rng))
@@ -330,14 +308,12 @@ fn Run.offer(edit self, take draw: Draw<State>) {
   if is_accepted { @points[hottest] = point }
 }
 
-// Even and odd pairs take turns, so a state whose swaps are accepted keeps going the same way along
-// the ladder. With pairs picked at random it would wander, and take far longer to reach an end.
 fn Run.swap_neighbors(edit self) {
   // A swap neither loses a state nor makes one up.
   claim is_permutation(@points, old @points)
   claim @only_moved_if_accepted(old self)
 
-  for colder in @progress.sweeps % 2..@points.size - 1 by 2 {
+  for colder in first_to_swap(@progress.sweeps)..@points.size - 1 by 2 {
     invariant @only_moved_if_accepted(old self)
 
     is_accepted = happens(swap_chance(@progress.ladder, @points, colder), edit @rng)
@@ -388,14 +364,4 @@ fn Progress.end_sweep<State: Owned>(
   }
 
   if @sweeps == @warm_up { @tally = Tally.new(@tally.moves.size, moves) }
-}
-
-// The chance of accepting a swap between this chain and the next hotter one. They have the same
-// prior, so it cancels out.
-fn swap_chance<State: Owned>(ladder: Ladder, points: [Point<State>], colder: Size) -> F64 {
-  gap = ladder.gap_above(colder)
-
-  // Multiplying first can't give NaN, as a gap that rounds to 0 times a difference that overflows
-  // would.
-  acceptance_chance(gap * points[colder + 1].log_likelihood - gap * points[colder].log_likelihood)
 }

@@ -17,6 +17,7 @@ import ./generators
 import ./ladders
 import ./models
 import ./runs { Run }
+import ./settings
 import ./tallies
 
 pub trait Generator = generators.Generator
@@ -27,8 +28,8 @@ pub type Model<State: Owned, Rng: Generator = random.Rng> = models.Model<State, 
 pub type ModelError = models.ModelError
 pub type Ladder = ladders.Ladder
 pub type BadLadder = ladders.BadLadder
-pub type Interval = runs.Interval
-pub type Settings = runs.Settings
+pub type Interval = settings.Interval
+pub type Settings = settings.Settings
 pub type WarmUpError = runs.WarmUpError
 pub type Acceptance = tallies.Acceptance
 pub type Evidence = evidence.Evidence
