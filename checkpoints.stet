@@ -3,7 +3,8 @@ import bytes { Anywhere, Bytes }
 import crc
 import ./generators { Generator }
 import ./models { Frequency, Model, Point }
-import ./runs { Progress, Run }
+import ./progress { Progress }
+import ./runs { Run }
 
 pub type CheckpointError =
   | unreadable

@@ -1,80 +1,10 @@
 // A run: the chains, and everything else that changes from one sweep to the next.
-import bytes { Bytes }
-import ./evidence { Estimator }
 import ./generators { Generator, happens }
-import ./ladders { Ladder }
 import ./models { Draw, Model, ModelError, Point, Step, acceptance_chance }
-import ./rests { needs_rests, takes_rest }
-import ./settings { Interval, Settings }
+import ./progress { Progress, WarmUpError }
+import ./rests { takes_rest }
+import ./settings { Settings }
 import ./swaps { first_to_swap, swap_chance }
-import ./tallies { Tally }
-import ./tuning { Round, ends_round, rebalance }
-
-pub type WarmUpError = shorter | already_ended
-
-WarmUpError is Shown {
-  fn text(self) -> Text {
-    match self {
-      :shorter => "the new warm-up is shorter than the one that the run has"
-      :already_ended => "warm-up has already ended, so the run's temperatures are final"
-    }
-  }
-}
-
-// The part of a run that holds none of the user's types.
-internal type Progress {
-  pub readonly warm_up: Size,
-  keep_every: Interval,
-  // This is saved, and not worked out from keep_every, since a run that an earlier version began
-  // without rests has to go on without them.
-  has_rests: Bool = false,
-  // This is only false in a run that an earlier version began, which has to go on as it would have.
-  extends_short_rounds: Bool = false,
-  pub readonly ladder: Ladder,
-  pub readonly sweeps: Size = 0,
-  pub readonly tally: Tally,
-  round: Round,
-  // This is none for a model without fresh draws.
-  pub readonly estimator: Estimator? = none,
-}
-  claim @tally.moves.size == @ladder.temperatures.size
-  claim @round.rejections.size == @ladder.temperatures.size - 1
-
-  // The evidence counts each sweep after warm-up once, and no other.
-  claim if @estimator is some(estimator) {
-    estimator.sweeps == max(@sweeps - @warm_up, 0)
-      and estimator.mean_count() == @ladder.temperatures.size
-  }
-
-pub Progress is Bytes
-
-internal fn Progress.is_warming_up(self) -> Bool { @sweeps < @warm_up }
-
-// How many samples have been kept in all, including those that were taken.
-internal fn Progress.kept(self) -> Int {
-  if @is_warming_up() { 0 } else { (@sweeps - @warm_up) / @keep_every }
-}
-
-internal spec fn Progress.since_warm_up(self) -> Int { @sweeps - @warm_up }
-
-// Whether this sweep, counting from 1, is one that gives a sample.
-spec fn Progress.gives_sample(self, sweep: Int) -> Bool {
-  sweep > @warm_up and (sweep - @warm_up) % @keep_every == 0
-}
-
-// New temperatures have a quarter of warm-up to settle, and inherit no rates from the old ones.
-spec fn Progress.can_have_just_tuned(self) -> Bool {
-  @warm_up - @sweeps >= @warm_up / 4 and @round.is_empty()
-}
-
-internal spec fn Progress.is_start_of(self, settings: Settings) -> Bool {
-  @sweeps == 0
-    and identical(@ladder, settings.ladder)
-    and @warm_up == settings.warm_up
-    and @keep_every == settings.keep_every
-    and @has_rests == (settings.keep_every > 1)
-    and @extends_short_rounds
-}
 
 internal type Run<State: Owned, Rng: Generator> {
   pub readonly progress: Progress,
@@ -98,19 +28,8 @@ internal fn Run.new<State: Owned + Copy, Rng: Generator>(
 ) -> Run<State, Rng> {
   claim result.progress.is_start_of(settings)
 
-  chains = settings.ladder.temperatures.size
-  progress = Progress {
-    warm_up: settings.warm_up,
-    keep_every: settings.keep_every,
-    has_rests: needs_rests(settings.keep_every),
-    extends_short_rounds: true,
-    ladder: settings.ladder,
-    tally: Tally.new(chains, model.moves.size),
-    round: Round.new(chains - 1),
-    estimator: if model.has_draws() { Estimator.new(chains) } else { none },
-  }
-
-  Run { progress, points: List.filled(chains, start), rng }
+  progress = Progress.new(settings, model.moves.size, model.has_draws())
+  Run { progress, points: List.filled(settings.ladder.temperatures.size, start), rng }
 }
 
 // Puts a saved run back together. Returns none if the parts can't have come from one run.
@@ -127,17 +46,13 @@ internal fn Run.of_parts(
 
 internal fn Run.take_samples(edit self) -> List<State> { replace(edit @samples, []) }
 
-// Only the length has to change, since each sweep works out the schedule of tuning from it, and the
-// round goes on measuring to the end of warm-up.
 internal fn Run.lengthen_warm_up(edit self, total: Size) fails WarmUpError {
-  if total < @progress.warm_up { fail :shorter }
-  if total > @progress.warm_up and not @progress.is_warming_up() { fail :already_ended }
-  @progress.warm_up = total
+  @progress.lengthen_warm_up(total)
 }
 
 internal spec fn Run.differs_only_in_warm_up(self, before: Run<State, Rng>) -> Bool {
-  progress = Progress { ..before.progress, warm_up: @progress.warm_up }
-  identical(self, Run { ..before, progress })
+  @progress.differs_only_in_warm_up(before.progress)
+    and identical(self, Run { ..before, progress: @progress })
 }
 
 internal fn Run.sweep<State: Owned + Copy, Rng: Generator>(edit self, model: Model<State, Rng>)
@@ -286,7 +201,7 @@ fn Run.apply(edit self, take steps: List<Step<State>?>) {
     }
 
     step = take tried else continue
-    @progress.tally.record_move(chain, step.move, step.accepted is not none)
+    @progress.record_move(chain, step.move, step.accepted is not none)
     if take step.accepted is some(point) { @points[chain] = point }
   }
 }
@@ -296,7 +211,7 @@ fn Run.offer(edit self, take draw: Draw<State>) {
   claim @only_moved_if_accepted(old self)
 
   :weighed(point) = take draw else {
-    @progress.tally.record_draw(false)
+    @progress.record_draw(false)
     return
   }
 
@@ -304,7 +219,7 @@ fn Run.offer(edit self, take draw: Draw<State>) {
   temperature = @progress.ladder.temperatures[hottest]
   log_gain = (point.log_likelihood - @points[hottest].log_likelihood) / temperature
   is_accepted = happens(acceptance_chance(log_gain), edit @rng)
-  @progress.tally.record_draw(is_accepted)
+  @progress.record_draw(is_accepted)
   if is_accepted { @points[hottest] = point }
 }
 
@@ -317,51 +232,7 @@ fn Run.swap_neighbors(edit self) {
     invariant @only_moved_if_accepted(old self)
 
     is_accepted = happens(swap_chance(@progress.ladder, @points, colder), edit @rng)
-    @progress.tally.record_swap(colder, is_accepted)
+    @progress.record_swap(colder, is_accepted)
     if is_accepted { @points.swap(colder, colder + 1) }
   }
-}
-
-// Counts a sweep that left the chains at these points. It goes toward tuning during warm-up, and
-// toward any evidence after that.
-fn Progress.end_sweep<State: Owned>(
-  edit self,
-  points: [Point<State>],
-  drawn_log_likelihood: F64?,
-  moves: Size,
-) {
-  proved require points.size == @ladder.temperatures.size
-  claim if @sweeps != @warm_up { identical(@tally, old @tally) }
-  claim @ladder.temperatures.last() == (old @ladder).temperatures.last()
-  claim if not identical(@ladder, old @ladder) { @can_have_just_tuned() }
-
-  // A sweep after warm-up adds one number to each of the evidence's means, but for a draw of zero
-  // prior. A sweep of warm-up adds none.
-  claim (@estimator is none) == (old @estimator is none)
-  claim if @estimator is some(now) and old @estimator is some(before) {
-    if @sweeps <= @warm_up {
-      identical(now, before)
-    } else {
-      now.has_one_more_each(before, drawn_log_likelihood is not none)
-    }
-  }
-
-  @sweeps += 1
-  if @sweeps > @warm_up {
-    if edit @estimator is some(estimator) {
-      estimator.record_sweep(@ladder, points, drawn_log_likelihood)
-    }
-
-    return
-  }
-
-  // The last quarter is measured too, since a lengthened warm-up will tune on it.
-  @round.record_sweep(colder => swap_chance(@ladder, points, colder))
-  is_extended = @extends_short_rounds and @round.is_short(@sweeps)
-  if ends_round(@sweeps, @warm_up) and not is_extended {
-    @ladder = rebalance(@ladder, @round.rejection_rates())
-    @round = Round.new(@round.rejections.size)
-  }
-
-  if @sweeps == @warm_up { @tally = Tally.new(@tally.moves.size, moves) }
 }

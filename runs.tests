@@ -1,4 +1,5 @@
 import ./helpers { Constant, giving_up, halfway, listed, luckiest }
+import ./ladders { Ladder }
 
 // Starts chain i in state i, and returns the chains' states after some sweeps that only swap.
 fn after_swaps(weights: [F64], ladder: Ladder, rng: Constant, sweeps: Int) -> List<Int> {

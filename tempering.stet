@@ -16,6 +16,7 @@ import ./evidence
 import ./generators
 import ./ladders
 import ./models
+import ./progress
 import ./runs { Run }
 import ./settings
 import ./tallies
@@ -30,7 +31,7 @@ pub type Ladder = ladders.Ladder
 pub type BadLadder = ladders.BadLadder
 pub type Interval = settings.Interval
 pub type Settings = settings.Settings
-pub type WarmUpError = runs.WarmUpError
+pub type WarmUpError = progress.WarmUpError
 pub type Acceptance = tallies.Acceptance
 pub type Evidence = evidence.Evidence
 pub type CheckpointError = checkpoints.CheckpointError
