@@ -8,7 +8,7 @@ import ./rests { needs_rests }
 import ./settings { Interval, Settings }
 import ./swaps { swap_chance }
 import ./tallies { Tally }
-import ./tuning { Round, ends_round, rebalance }
+import ./tuning { Round, is_adjustment_due, rebalance }
 
 internal type Progress {
   pub readonly warm_up: Size,
@@ -17,7 +17,7 @@ internal type Progress {
   // without rests has to go on without them.
   pub readonly has_rests: Bool = false,
   // This is only false in a run that an earlier version began, which has to go on as it would have.
-  pub readonly extends_short_rounds: Bool = false,
+  pub readonly can_skip_adjustments: Bool = false,
   pub readonly ladder: Ladder,
   pub readonly sweeps: Size = 0,
   pub readonly tally: Tally,
@@ -34,7 +34,8 @@ internal type Progress {
       and estimator.mean_count() == @ladder.temperatures.size
   }
 
-pub Progress is Bytes
+// A field is saved under its name, and checkpoints already have this one under an earlier name.
+pub Progress is Bytes { can_skip_adjustments as "extends_short_rounds" }
 
 internal fn Progress.new(settings: Settings, moves: Size, has_draws: Bool) -> Progress {
   chains = settings.ladder.temperatures.size
@@ -42,7 +43,7 @@ internal fn Progress.new(settings: Settings, moves: Size, has_draws: Bool) -> Pr
     warm_up: settings.warm_up,
     keep_every: settings.keep_every,
     has_rests: needs_rests(settings.keep_every),
-    extends_short_rounds: true,
+    can_skip_adjustments: true,
     ladder: settings.ladder,
     tally: Tally.new(chains, moves),
     round: Round.new(chains - 1),
@@ -75,24 +76,28 @@ internal fn Progress.end_sweep<State: Owned>(
   }
 
   @sweeps += 1
-  if @sweeps > @warm_up {
-    if edit @estimator is some(estimator) {
-      estimator.record_sweep(@ladder, points, drawn_log_likelihood)
-    }
-
-    return
+  if @sweeps <= @warm_up {
+    @tune(points)
+    if @sweeps == @warm_up { @clear_counts(moves) }
+  } else if edit @estimator is some(estimator) {
+    estimator.record_sweep(@ladder, points, drawn_log_likelihood)
   }
+}
 
-  // The last quarter is measured too, since a lengthened warm-up will tune on it.
+// Measures a sweep of warm-up, and makes any adjustment of the temperatures that follows it. The
+// last quarter is measured too, since a lengthened warm-up will tune on it.
+fn Progress.tune<State: Owned>(edit self, points: [Point<State>]) {
   @round.record_sweep(colder => swap_chance(@ladder, points, colder))
-  is_extended = @extends_short_rounds and @round.is_short(@sweeps)
-  if ends_round(@sweeps, @warm_up) and not is_extended {
+  if is_adjustment_due(@sweeps, @warm_up) and not @skips_adjustment() {
     @ladder = rebalance(@ladder, @round.rejection_rates())
     @round = Round.new(@round.rejections.size)
   }
-
-  if @sweeps == @warm_up { @tally = Tally.new(@tally.moves.size, moves) }
 }
+
+// If an adjustment is skipped, its round goes on until the next one.
+fn Progress.skips_adjustment(self) -> Bool { @can_skip_adjustments and @round.is_short(@sweeps) }
+
+fn Progress.clear_counts(edit self, moves: Size) { @tally = Tally.new(@tally.moves.size, moves) }
 
 internal fn Progress.record_move(edit self, chain: Size, move: Size, is_accepted: Bool) {
   @tally.record_move(chain, move, is_accepted)
@@ -152,5 +157,5 @@ internal spec fn Progress.is_start_of(self, settings: Settings) -> Bool {
     and @warm_up == settings.warm_up
     and @keep_every == settings.keep_every
     and @has_rests == (settings.keep_every > 1)
-    and @extends_short_rounds
+    and @can_skip_adjustments
 }

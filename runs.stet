@@ -64,7 +64,7 @@ internal fn Run.sweep<State: Owned + Copy, Rng: Generator>(edit self, model: Mod
   claim @progress.warm_up == old @progress.warm_up
   claim @progress.keep_every == old @progress.keep_every
   claim @progress.has_rests == old @progress.has_rests
-  claim @progress.extends_short_rounds == old @progress.extends_short_rounds
+  claim @progress.can_skip_adjustments == old @progress.can_skip_adjustments
   claim @progress.ladder.temperatures.last() == (old @progress.ladder).temperatures.last()
   claim if old @progress.sweeps >= @progress.warm_up {
     identical(@progress.ladder, old @progress.ladder)
@@ -73,7 +73,7 @@ internal fn Run.sweep<State: Owned + Copy, Rng: Generator>(edit self, model: Mod
   claim if not identical(@progress.ladder, old @progress.ladder) { @progress.can_have_just_tuned() }
 
   // In a new run, an adjustment uses at least a third of all the sweeps so far.
-  claim if @progress.extends_short_rounds
+  claim if @progress.can_skip_adjustments
       and not identical(@progress.ladder, old @progress.ladder) {
     old @progress.round.sweeps + 1 >= @progress.sweeps.ceil_div(3)
   }

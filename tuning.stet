@@ -7,8 +7,8 @@ import ./ladders { BadLadder, Ladder }
 // Fewer sweeps than this say too little about the rejection rates.
 const shortest_round = 16
 
-// The sweeps of the current round of tuning, and for each pair of neighbors, the sum of its chances
-// of rejecting a swap. That's less noisy than a count of the rejections.
+// The sweeps since the temperatures were last adjusted, and for each pair of neighbors, the sum of
+// its chances of rejecting a swap. That's less noisy than a count of the rejections.
 internal type Round { pub readonly sweeps: Size = 0, pub readonly rejections: List<F64> }
 
 pub Round is Bytes
@@ -30,10 +30,10 @@ internal fn Round.rejection_rates(self) -> List<F64> { @rejections.map(sum => su
 // was tuned on more. Only a lengthened warm-up can have such a round come due.
 internal fn Round.is_short(self, run_sweeps: Size) -> Bool { 3 * @sweeps < run_sweeps }
 
-// Whether a round is due to end with this sweep. Rounds double in length, so early ones correct a
+// Whether an adjustment is due after this sweep. Rounds double in length, so early ones correct a
 // bad ladder quickly and later ones measure well. The last quarter of warm-up is left for the
 // chains to settle at their final temperatures.
-internal fn ends_round(sweeps: Size, warm_up: Size) -> Bool {
+internal fn is_adjustment_due(sweeps: Size, warm_up: Size) -> Bool {
   claim if result { warm_up - sweeps >= warm_up / 4 and warm_up > 20 }
 
   var end = warm_up - warm_up / 4

@@ -1,5 +1,5 @@
 fn round_ends(warm_up: Size) -> List<Int> {
-  List.filled_by(warm_up + 50, i => i).filter(sweeps => ends_round(sweeps, warm_up))
+  List.filled_by(warm_up + 50, i => i).filter(sweeps => is_adjustment_due(sweeps, warm_up))
 }
 
 test "rounds double, and end three quarters of the way through warm-up" {
