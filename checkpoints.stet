@@ -38,6 +38,8 @@ data Header {
   log_priors: List<F64>? = none,
 }
 
+// A field is saved under its name, and this one was named before a model could have two parts.
+// Without the `as`, no checkpoint that users have saved could be read.
 Header is Bytes { log_likelihoods as "log_weights" }
 
 // The bytes end with a CRC-32 of the rest. Without it, a damaged generator or state could read back

@@ -47,7 +47,7 @@ ModelError is Shown {
 }
 
 data Prior<State: Owned, Rng: Generator> {
-  log_weight: fn(State) -> F64,
+  log_prior: fn(State) -> F64,
   draw: (fn(edit Rng) -> State)?,
 }
 
@@ -133,7 +133,7 @@ pub fn Model.with_prior(
   take moves: List<Move<State, Rng>>,
   take draw: (fn(edit Rng) -> State)? = none,
 ) -> Model<State, Rng> fails ModelError {
-  prior = Prior<State, Rng> { log_weight: log_prior, draw }
+  prior = Prior<State, Rng> { log_prior, draw }
   Model { ..Model<State, Rng>.new(log_likelihood, moves), prior }
 }
 
@@ -142,7 +142,7 @@ internal fn Model.has_prior(self) -> Bool { @prior is not none }
 internal fn Model.has_draws(self) -> Bool { @prior?.draw is not none }
 
 fn Model.log_prior(self, state: State) -> F64 {
-  if @prior is some(prior) { prior.log_weight(state) } else { 0.0 }
+  if @prior is some(prior) { prior.log_prior(state) } else { 0.0 }
 }
 
 fn Move.reverse_name(self) -> Str { @undone_by else @name }
@@ -196,7 +196,8 @@ spec fn Model.rules_out(self, state: State) -> Bool {
     or (@log_prior(state).is_finite() and @log_likelihood(state) == -F64.infinity())
 }
 
-// Whether the model gives a point's state some weight, in the parts that are stored with it.
+// Whether the model gives a point's state some weight, in the parts that are stored with it, bit
+// for bit.
 internal spec fn Model.gives_weight_to(self, point: Point<State>) -> Bool {
   @can_enter(point.state)
     and identical(@log_prior(point.state), point.log_prior)
@@ -207,6 +208,9 @@ internal spec fn Model.gives_weight_to_all(self, points: [Point<State>]) -> Bool
   every point in points { @gives_weight_to(point) }
 }
 
+// What resuming can tell of a point that another model weighed, which is less than gives_weight_to.
+// It compares the parts by ==, so 0 passes for -0, and a checkpoint of a single log weight has no
+// log priors to compare.
 internal spec fn Model.agrees_with(self, point: Point<State>) -> Bool {
   (not @has_prior() or @log_prior(point.state) == point.log_prior)
     and @log_likelihood(point.state) == point.log_likelihood
@@ -229,7 +233,9 @@ internal fn Model.step(self, current: Point<State>, temperature: F64, edit rng: 
   Step { move, accepted: @judge(move, proposal, current, temperature, edit rng) }
 }
 
-// Returns where this move's proposal leads, or none if it's rejected.
+// Returns where this move's proposal leads, or none if it's rejected. A move can be judged here,
+// before the run changes, since it starts from where its chain began the sweep. A fresh draw has
+// to wait for Run.offer.
 fn Model.judge(
   self,
   move: Size,

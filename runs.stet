@@ -152,6 +152,9 @@ fn Run.apply(edit self, take steps: List<Step<State>?>) {
 }
 
 // Offers a fresh draw to the hottest chain. Its odds are the prior's, so the prior cancels out.
+//
+// The model judges moves, but a draw is judged here, since it competes with the state that this
+// sweep's move has left in the chain. It has already been weighed, so nothing here can fail.
 fn Run.offer(edit self, take draw: Draw<State>) {
   claim @only_moved_if_accepted(old self)
 
