@@ -57,6 +57,11 @@ internal fn Run.sweep<State: Owned + Copy, Rng: Generator>(edit self, model: Mod
   claim if fails { identical(self, old self) } else { @progress.sweeps == old @progress.sweeps + 1 }
   claim if model.gives_weight_to_all(old @points) { model.gives_weight_to_all(@points) }
 
+  // Each chain still has a count for each of the model's moves.
+  claim if (old @progress.tally).has_counts_for(model.moves.size) {
+    @progress.tally.has_counts_for(model.moves.size)
+  }
+
   // Only the temperatures between the two ends can change, and only during warm-up.
   claim @progress.warm_up == old @progress.warm_up
   claim @progress.keep_every == old @progress.keep_every

@@ -45,6 +45,10 @@ internal fn Tally.new(chains: Size, moves: Size) -> Tally {
   }
 }
 
+internal spec fn Tally.has_counts_for(self, moves: Int) -> Bool {
+  every counts in @moves { counts.size == moves }
+}
+
 // How many of a chain's moves and fresh draws, and of its swaps with either neighbor, have been
 // accepted.
 internal spec fn Tally.accepted_by(self, chain: Int) -> Int {
