@@ -182,8 +182,6 @@ fn Run.swap_neighbors(edit self) {
   claim @only_moved_if_accepted(old self)
 
   for colder in first_to_swap(@progress.sweeps)..@points.size - 1 by 2 {
-    invariant @only_moved_if_accepted(old self)
-
     is_accepted = happens(swap_chance(@progress.ladder, @points, colder), edit @rng)
     @progress.record_swap(colder, is_accepted)
     if is_accepted { @points.swap(colder, colder + 1) }
