@@ -1,4 +1,4 @@
-// README.md's examples, in its order.
+// README.md's examples, in its order. test/readme.sh also runs its programs as they're written.
 import random
 import tempering { Evidence, Ladder, Report, Sampler, Settings }
 import ./fixtures/coins { coin }

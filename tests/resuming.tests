@@ -1,4 +1,4 @@
-// Checkpoints, as a user of the package sees them.
+// A run that goes on from a checkpoint is the run that never stopped.
 import random
 import tempering { Ladder, Sampler, Settings }
 import ./fixtures/dice { rolled_die }
